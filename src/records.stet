@@ -1,0 +1,60 @@
+// A record is a row or a deletion marker. This module says which of two is newer, and how one is
+// written as a line.
+import server/store
+
+pub const max_key_size = 1_024
+pub const max_value_size = 65_536
+
+pub type RecordKey = Text where 1 <= it.size <= max_key_size and it.bytes.all(byte => byte > ' ')
+pub type Value = Text where it.size <= max_value_size and not it.has('\n') and not it.has('\r')
+pub type Version = Int where it >= 0
+pub type Content = row(Value) | deleted
+
+pub type Record {
+  pub readonly key: RecordKey,
+  pub readonly version: Version,
+  pub readonly content: Content,
+}
+
+pub Record is store.Row
+
+pub fn Record.new(key: RecordKey, version: Version, take content: Content) -> Record {
+  Record { key, version, content }
+}
+
+// Ties are settled by content and not by arrival, so that every replica keeps the same record.
+pub fn Record.is_newer_than(self, other: Record) -> Bool {
+  claim if @version != other.version { result == (@version > other.version) }
+
+  // A deleted row only comes back with a higher version.
+  claim if result and other.content is :deleted { @version > other.version }
+
+  if @version != other.version { return @version > other.version }
+  :row(other_value) = other.content else return false
+  match @content {
+    :deleted => true
+    :row(value) => value > other_value
+  }
+}
+
+// The command that writes this record, without a line ending.
+pub fn Record.line(self) -> Text {
+  match @content {
+    :row(value) => "PUT {@key} {@version} {value}"
+    :deleted => "DEL {@key} {@version}"
+  }
+}
+
+// Reads `PUT key version value` or `DEL key version`. The value is the rest of the line.
+pub fn parse(line: Str) -> Record? {
+  (verb, after_verb) = line.cut(' ')
+  (key, after_key) = (try after_verb).cut(' ')
+  (version, value) = (try after_key).cut(' ')
+  content: Content = match (verb, value) {
+    ("PUT", some(text)) => :row(try Value.of(text))
+    ("DEL", none) => :deleted
+    else => return none
+  }
+
+  Record(try RecordKey.of(key), try Version.of(try version.parse_digits(10)), content)
+}
