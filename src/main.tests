@@ -63,3 +63,30 @@ test "a shutdown doesn't wait for an idle client" {
     expect checkpoint().at - since.at < 1000
   })
 }
+
+test "a batch counts the records that were kept" {
+  with_server(() => {
+    expect send("a", "BATCH 0") == "OK 0"
+    expect send("a", "BATCH 3\nPUT a 2 new\nPUT a 1 old\nDEL b 1") == "OK 2"
+    expect send("a", "GET a\nGET b") == "OK 1\nPUT a 2 new\nOK 1\nDEL b 1"
+  })
+}
+
+test "a batch that's too large or has a bad line saves nothing" {
+  with_server(() => {
+    request = each("BATCH 257\nPUT a 1 v", "BATCH 3\nPUT a 1 v\nGET a\nPUT a 2 v")
+    expect send("writer", request) == "ERR malformed"
+    expect send("reader", "GET a") == "OK 0"
+  })
+}
+
+test "whatever fails, a batch is saved whole or not at all, and a confirmed one is kept" {
+  with_server(() => {
+    reply = simulate(() => send("writer", "BATCH 2\nPUT a 1 v\nDEL b 1"))
+
+    found = send("reader", "GET a\nGET b")
+    was_saved = found == "OK 1\nPUT a 1 v\nOK 1\nDEL b 1"
+    was_dropped = found == "OK 0\nOK 0"
+    expect (was_saved and reply != "ERR not_saved") or (was_dropped and reply != "OK 2")
+  })
+}

@@ -3,7 +3,7 @@ import server/listener { Connection }
 import ./records { Record, RecordKey }
 
 // The longest line is a PUT, whose verb, version and spaces take under 32 bytes.
-const max_line_size = records.max_key_size + records.max_value_size + 32
+pub const max_line_size = records.max_key_size + records.max_value_size + 32
 
 // The other side sent something that isn't part of the protocol.
 pub data Malformed {}
@@ -11,20 +11,34 @@ pub data Malformed {}
 pub type Request = get(RecordKey) | write(List<Record>)
 
 pub fn read_request(edit connection: Connection) -> Request {
-  parse_request(read_line(edit connection)) else fail Malformed {}
+  line = read_line(edit connection)
+  if records.parse(line) is some(record) { return :write([record]) }
+
+  match line.split(' ').list() {
+    ["GET", key] => :get(required(RecordKey.of(key)))
+    ["BATCH", count] => :write(read_records(edit connection, count))
+    else => fail Malformed {}
+  }
 }
 
 fn read_line(edit connection: Connection) -> Text {
-  connection.read_line(max_line_size).into_text() else fail Malformed {}
+  required(connection.read_line(max_line_size).into_text())
 }
 
-fn parse_request(line: Str) -> Request? {
-  match line.split(' ').list() {
-    ["GET", key] => :get(try RecordKey.of(key))
-    ["PUT" | "DEL", ..] => :write([try records.parse(line)])
-    else => none
+// Reads the lines of a listing, given the word that says how many there are.
+fn read_records(edit connection: Connection, count: Str) -> List<Record> {
+  size = required(count.parse_digits(10))
+  if size > records.max_batch_size { fail Malformed {} }
+
+  var batch = List<Record>()
+  for _ in 0..size {
+    batch.push(required(records.parse(read_line(edit connection))))
   }
+
+  batch
 }
+
+fn required<T>(take parsed: T?) -> T { parsed else fail Malformed {} }
 
 // The number of records, and then a line for each.
 pub fn listing(batch: [Record]) -> Text {

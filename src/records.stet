@@ -4,6 +4,7 @@ import server/store
 
 pub const max_key_size = 1_024
 pub const max_value_size = 65_536
+pub const max_batch_size = 256  // the most records in one request or reply
 
 pub type RecordKey = Text where 1 <= it.size <= max_key_size and it.bytes.all(byte => byte > ' ')
 pub type Value = Text where it.size <= max_value_size and not it.has('\n') and not it.has('\r')

@@ -3,9 +3,13 @@ import error
 import net
 import server/listener { Connection }
 import ./protocol { Request }
+import ./records
 import ./state { database }
 
+const max_batch_bytes = records.max_batch_size * protocol.max_line_size
+
 pub const options: listener.Options = listener.Options {
+  memory_per_connection: max_batch_bytes,
   request_read_timeout: 60s,
   shutdown_timeout: 4s,
 }
