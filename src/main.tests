@@ -90,3 +90,14 @@ test "whatever fails, a batch is saved whole or not at all, and a confirmed one 
     expect (was_saved and reply != "ERR not_saved") or (was_dropped and reply != "OK 2")
   })
 }
+
+test "a range's summary covers its rows and markers, and survives a restart" {
+  with_server(() => {
+    expect send("before", "BATCH 3\nPUT abc 1 old\nDEL k 1\nPUT abc 2 new") == "OK 3"
+    power_loss()
+    start([])
+    expect send("after", "SUM *") == "OK 2:7c1b2ba5bf66f836"
+    expect send("after", "SUM ba7816*") == "OK 1:0976f8accc03bffc"
+    expect send("after", "SUM 0*") == "OK 0:0000000000000000"
+  })
+}

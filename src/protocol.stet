@@ -1,5 +1,6 @@
 // Reads requests and words replies. README.md describes the protocol.
 import server/listener { Connection }
+import ./ranges { Range }
 import ./records { Record, RecordKey }
 
 // The longest line is a PUT, whose verb, version and spaces take under 32 bytes.
@@ -8,7 +9,7 @@ pub const max_line_size = records.max_key_size + records.max_value_size + 32
 // The other side sent something that isn't part of the protocol.
 pub data Malformed {}
 
-pub type Request = get(RecordKey) | write(List<Record>)
+pub type Request = get(RecordKey) | write(List<Record>) | sum(Range)
 
 pub fn read_request(edit connection: Connection) -> Request {
   line = read_line(edit connection)
@@ -17,6 +18,7 @@ pub fn read_request(edit connection: Connection) -> Request {
   match line.split(' ').list() {
     ["GET", key] => :get(required(RecordKey.of(key)))
     ["BATCH", count] => :write(read_records(edit connection, count))
+    ["SUM", range] => :sum(required(ranges.parse(range)))
     else => fail Malformed {}
   }
 }

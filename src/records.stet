@@ -1,6 +1,8 @@
 // A record is a row or a deletion marker. This module says which of two is newer, and how one is
 // written as a line.
+import sha256
 import server/store
+import ./ranges { Position }
 
 pub const max_key_size = 1_024
 pub const max_value_size = 65_536
@@ -15,12 +17,15 @@ pub type Record {
   pub readonly key: RecordKey,
   pub readonly version: Version,
   pub readonly content: Content,
+  pub readonly position: Position,  // where its key is in the tree
+  pub readonly digest: u64,         // a hash of its line
 }
 
 pub Record is store.Row
 
 pub fn Record.new(key: RecordKey, version: Version, take content: Content) -> Record {
-  Record { key, version, content }
+  digest = sha256.sha256(line_of(key, version, content)).be64(0) else panic("a hash has 32 bytes")
+  Record { key, version, content, position: ranges.position_of(key), digest }
 }
 
 // Ties are settled by content and not by arrival, so that every replica keeps the same record.
@@ -39,10 +44,12 @@ pub fn Record.is_newer_than(self, other: Record) -> Bool {
 }
 
 // The command that writes this record, without a line ending.
-pub fn Record.line(self) -> Text {
-  match @content {
-    :row(value) => "PUT {@key} {@version} {value}"
-    :deleted => "DEL {@key} {@version}"
+pub fn Record.line(self) -> Text { line_of(@key, @version, @content) }
+
+fn line_of(key: Str, version: Version, content: Content) -> Text {
+  match content {
+    :row(value) => "PUT {key} {version} {value}"
+    :deleted => "DEL {key} {version}"
   }
 }
 

@@ -1,10 +1,22 @@
-// The saved table, and the rules that every change to it has to follow.
+// The saved table with its tree of checksums, and the rules that every change to it has to follow.
 import server/rules
 import server/saved_state
 import server/store
+import ./ranges { Position, Range }
 import ./records { Record }
+import ./summaries { Summary }
 
-pub type State { records: store.Table<Text, Record> = store.Table() }
+// Summaries are saved down to this depth, which has 65,536 ranges. A deeper range has few enough
+// records to add up when it's asked for. Data that's already saved has no deeper summaries.
+const saved_depth = 4
+
+// The position comes first, so that a range's records are next to each other.
+type Place = (Position, Text)
+
+pub type State {
+  records: store.Table<Place, Record> = store.Table(),
+  summaries: store.Table<Range, Summary> = store.Table(),
+}
 
 pub State is store.Tables
 
@@ -24,12 +36,37 @@ pub State is saved_state.Stored {
 
 pub fn State.new() -> State { State {} }
 
-pub fn State.get(self, key: Str) -> Record? { @records.get(key) }
+pub fn State.get(self, key: Str) -> Record? { @records.get((ranges.position_of(key), key)) }
+
+pub fn State.summary(self, range: Range) -> Summary {
+  if range.depth <= saved_depth { return @saved_summary(range) }
+
+  var summary = Summary {}
+  for row in @records.all().from(range.start).through(range.end() - 1) {
+    row.read(record => summary.add(record))
+  }
+
+  summary
+}
+
+// A range gets a saved summary along with its first record.
+fn State.saved_summary(self, range: Range) -> Summary { @summaries.get(range) else Summary {} }
 
 // Keeps the record if it's the newest for its key, and returns whether it was.
 pub fn State.merge(edit self, record: Record) -> Bool {
-  if @get(record.key) is some(held) and not record.is_newer_than(held) { return false }
-  @records.put(record.key, record)
+  place: Place = (record.position, record.key)
+  previous = @records.get(place)
+  if previous is some(held) and not record.is_newer_than(held) { return false }
+
+  @records.put(place, record)
+  for depth in 0..=saved_depth {
+    range = ranges.around(record.position, depth)
+    var summary = @saved_summary(range)
+    if previous is some(replaced) { summary.remove(replaced) }
+    summary.add(record)
+    @summaries.put(range, summary)
+  }
+
   true
 }
 

@@ -34,6 +34,7 @@ fn serve_requests(edit connection: Connection) {
     reply = match next_request(edit connection) {
       :get(key) => look_up(key)
       :write(batch) => "OK {state.save(batch)}"
+      :sum(range) => "OK {database.state().summary(range).text()}"
     }
 
     connection.send("{reply}\n")

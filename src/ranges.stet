@@ -1,0 +1,42 @@
+// The tree of key ranges. A key's position is the first 15 hex digits of its hash, and a range is
+// all of the positions that begin with the same digits.
+import sha256
+
+pub const fanout = 16
+pub const max_depth = 15
+const position_count = 1 << 60
+
+pub type Position = Int where 0 <= it < position_count
+pub type Depth = Int where 0 <= it <= max_depth
+
+// `depth` is how many digits the range's positions share.
+pub data Range { start: Position, depth: Depth } where start % width_at(depth) == 0
+
+pub Range is Ordered
+
+pub const root = Range { start: 0, depth: 0 }
+
+fn width_at(depth: Depth) -> Int { position_count >> (4 * depth) }
+
+pub fn position_of(key: Str) -> Position {
+  Int((sha256.sha256(key).be64(0) else panic("a hash has 32 bytes")) >> 4)
+}
+
+// The range of this depth that has the position.
+pub fn around(position: Position, depth: Depth) -> Range {
+  Range { start: position - position % width_at(depth), depth }
+}
+
+// The first position after the range.
+pub fn Range.end(self) -> Int { @start + width_at(@depth) }
+
+pub fn Range.has(self, position: Position) -> Bool { @start <= position < @end() }
+
+// The range's shared digits, and then a star.
+pub fn Range.text(self) -> Text { "{@start.hex(max_depth).first_bytes(@depth)}*" }
+
+pub fn parse(word: Str) -> Range? {
+  digits = try word.strip_suffix("*")
+  depth = try Depth.of(digits.size)
+  Range { start: try digits.pad_end(max_depth, '0').parse_digits(16), depth }
+}
