@@ -2,6 +2,7 @@
 import server/listener { Connection }
 import ./ranges { Range }
 import ./records { Record, RecordKey }
+import ./summaries { PartSummaries, Summary }
 
 // The longest line is a PUT, whose verb, version and spaces take under 32 bytes.
 pub const max_line_size = records.max_key_size + records.max_value_size + 32
@@ -9,16 +10,23 @@ pub const max_line_size = records.max_key_size + records.max_value_size + 32
 // The other side sent something that isn't part of the protocol.
 pub data Malformed {}
 
-pub type Request = get(RecordKey) | write(List<Record>) | sum(Range)
+pub type Request = get(RecordKey) | write(List<Record>) | sum(Range) | begin(Summary) | step(Step)
+
+// A request that's made inside a session.
+pub type Step = split(Range, PartSummaries) | end
 
 pub fn read_request(edit connection: Connection) -> Request {
   line = read_line(edit connection)
   if records.parse(line) is some(record) { return :write([record]) }
 
-  match line.split(' ').list() {
+  words = line.split(' ').list()
+  match words {
     ["GET", key] => :get(required(RecordKey.of(key)))
     ["BATCH", count] => :write(read_records(edit connection, count))
     ["SUM", range] => :sum(required(ranges.parse(range)))
+    ["BEGIN", summary] => :begin(required(summaries.parse(summary)))
+    ["SPLIT", range, ..] => :step(:split(required(ranges.parse(range)), parse_parts(words[2..])))
+    ["END"] => :step(:end)
     else => fail Malformed {}
   }
 }
@@ -40,6 +48,10 @@ fn read_records(edit connection: Connection, count: Str) -> List<Record> {
   batch
 }
 
+fn parse_parts(words: [Str]) -> PartSummaries {
+  required(PartSummaries.of(words.map(word => required(summaries.parse(word)))))
+}
+
 fn required<T>(take parsed: T?) -> T { parsed else fail Malformed {} }
 
 // The number of records, and then a line for each.
@@ -48,3 +60,5 @@ pub fn listing(batch: [Record]) -> Text {
   for record in batch { text.add("\n{record.line()}") }
   text
 }
+
+pub fn parts_text(parts: PartSummaries) -> Text { parts.map(part => part.text()).join(" ") }

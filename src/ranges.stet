@@ -32,6 +32,16 @@ pub fn Range.end(self) -> Int { @start + width_at(@depth) }
 
 pub fn Range.has(self, position: Position) -> Bool { @start <= position < @end() }
 
+pub fn Range.can_split(self) -> Bool { @depth < max_depth }
+
+// The ranges that share one more digit, in order.
+pub fn Range.parts(self) -> List<Range> {
+  require @can_split()
+
+  depth = @depth + 1
+  List.filled_by(fanout, digit => Range { start: @start + digit * width_at(depth), depth })
+}
+
 // The range's shared digits, and then a star.
 pub fn Range.text(self) -> Text { "{@start.hex(max_depth).first_bytes(@depth)}*" }
 

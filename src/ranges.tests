@@ -19,3 +19,9 @@ test "a range has just the positions that begin with its digits" {
   expect range("a*").has(0xaffffffffffffff)
   expect not range("a*").has(0xb00000000000000)
 }
+
+test "a position is in exactly one part of its range" (position: Position, depth: Depth) {
+  whole = around(position, depth)
+  if not whole.can_split() { return }
+  expect whole.parts().filter(part => part.has(position)) == [around(position, depth + 1)]
+}

@@ -3,8 +3,11 @@ import error
 import net
 import server/listener { Connection }
 import ./protocol { Request }
+import ./ranges { Range }
 import ./records
+import ./sessions { Session }
 import ./state { database }
+import ./summaries { PartSummaries, Summary }
 
 const max_batch_bytes = records.max_batch_size * protocol.max_line_size
 
@@ -35,6 +38,8 @@ fn serve_requests(edit connection: Connection) {
       :get(key) => look_up(key)
       :write(batch) => "OK {state.save(batch)}"
       :sum(range) => "OK {database.state().summary(range).text()}"
+      :begin(theirs) => serve_session(edit connection, theirs)
+      :step(_) => "ERR no_session"
     }
 
     connection.send("{reply}\n")
@@ -49,6 +54,28 @@ fn next_request(edit connection: Connection) -> Request {
 fn look_up(key: Str) -> Text {
   record = database.state().get(key) else return "OK 0"
   "OK {protocol.listing([record])}"
+}
+
+// Replies to BEGIN and to the steps after it, and returns the reply to END.
+fn serve_session(edit connection: Connection, theirs: Summary) -> Text {
+  view = database.state()
+  connection.send("OK {view.summary(ranges.root).text()}\n")
+
+  var session = Session(view, theirs)
+  loop {
+    reply = match next_request(edit connection) {
+      :step(:split(range, parts)) => split(edit session, range, parts)
+      :step(:end) => return "OK {session.report_text()}"
+      else => "ERR in_session"
+    }
+
+    connection.send("{reply}\n")
+  }
+}
+
+fn split(edit session: Session, range: Range, theirs: PartSummaries) -> Text {
+  session.split(range, theirs) catch refusal { return "ERR {refusal.name}" }
+  "OK {protocol.parts_text(session.part_summaries(range))}"
 }
 
 pub fn send_goodbye(socket: net.Conn, reason: listener.EndReason) {
