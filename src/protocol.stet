@@ -13,7 +13,7 @@ pub data Malformed {}
 pub type Request = get(RecordKey) | write(List<Record>) | sum(Range) | begin(Summary) | step(Step)
 
 // A request that's made inside a session.
-pub type Step = split(Range, PartSummaries) | end
+pub type Step = split(Range, PartSummaries) | swap(List<Range>, List<Record>) | end
 
 pub fn read_request(edit connection: Connection) -> Request {
   line = read_line(edit connection)
@@ -26,6 +26,10 @@ pub fn read_request(edit connection: Connection) -> Request {
     ["SUM", range] => :sum(required(ranges.parse(range)))
     ["BEGIN", summary] => :begin(required(summaries.parse(summary)))
     ["SPLIT", range, ..] => :step(:split(required(ranges.parse(range)), parse_parts(words[2..])))
+    ["SWAP", count, _, ..] => {
+      chosen = words[2..].map(word => required(ranges.parse(word)))
+      :step(:swap(chosen, read_records_in(edit connection, count, chosen)))
+    }
     ["END"] => :step(:end)
     else => fail Malformed {}
   }
@@ -45,6 +49,13 @@ fn read_records(edit connection: Connection, count: Str) -> List<Record> {
     batch.push(required(records.parse(read_line(edit connection))))
   }
 
+  batch
+}
+
+// Reads a listing that may only have records from these ranges.
+fn read_records_in(edit connection: Connection, count: Str, chosen: [Range]) -> List<Record> {
+  batch = read_records(edit connection, count)
+  if not batch.all(record => chosen.any(range => range.has(record.position))) { fail Malformed {} }
   batch
 }
 

@@ -2,6 +2,7 @@
 //
 // A range is *open* from when it's found to differ until it's split into its parts or swapped.
 import ./ranges { Range }
+import ./records { Record }
 import ./state { State }
 import ./summaries { PartSummaries, Summary }
 
@@ -14,7 +15,13 @@ pub type Refusal =
   | too_deep  // The range is a single position, so it has no parts.
   | too_many  // The step is over a limit, and a smaller one may work.
 
-pub data Report { compared: Int = 0, matched: Int = 0 }
+pub data Report {
+  compared: Int = 0,   // ranges
+  matched: Int = 0,    // ranges
+  sent: Int = 0,       // records
+  received: Int = 0,   // records
+  corrected: Int = 0,  // received records that were newer, and were saved
+}
 
 pub type Session {
   view: Frozen<State>,
@@ -50,7 +57,38 @@ pub fn Session.split(edit self, range: Range, theirs: PartSummaries) {
   for i, part in range.parts() { @compare(part, theirs[i]) }
 }
 
+// Closes these open ranges, and returns the records to send from them. It leaves out any that
+// `theirs` shows the other side has no use for.
+pub fn Session.hand_over(edit self, chosen: [Range], theirs: [Record]) -> List<Record> {
+  if not chosen.all(range => @open.has(range)) { fail Refusal.not_open }
+  if Set.of(chosen).size < chosen.size { fail Refusal.not_open }
+  if chosen.sum(range => @count_in(range)) > records.max_batch_size { fail Refusal.too_many }
+
+  var outgoing = List<Record>()
+  for range in chosen {
+    @open.swap_remove(range)
+    for record in @view.records_in(range) {
+      if is_news(record, theirs) { outgoing.push(record) }
+    }
+  }
+
+  @report.sent += outgoing.size
+  outgoing
+}
+
+fn Session.count_in(self, range: Range) -> Int { @view.summary(range).count }
+
+fn is_news(record: Record, theirs: [Record]) -> Bool {
+  theirs.all(other => other.key != record.key or record.is_newer_than(other))
+}
+
+pub fn Session.count_received(edit self, received: Size, corrected: Size) {
+  @report.received += received
+  @report.corrected += corrected
+}
+
 pub fn Session.report_text(self) -> Text {
-  Report { compared, matched } = @report
-  "compared={compared} matched={matched} unresolved={@open.size}"
+  Report { compared, matched, sent, received, corrected } = @report
+  "compared={compared} matched={matched} unresolved={@open.size} "
+    + "sent={sent} received={received} corrected={corrected}"
 }

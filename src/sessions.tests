@@ -1,4 +1,4 @@
-import ./samples { range, state_of }
+import ./samples { range, record, state_of }
 
 // The keys a, b and c are in the ranges ca*, 3e* and 2e*.
 const table_lines: List<Text> = ["PUT a 1 x", "PUT b 2 y", "DEL c 3"]
@@ -43,4 +43,37 @@ test "a peer can't open ranges without limit" {
 
   expect session.split(range("0000*"), every_part(unlike_any)) fails :too_many
   expect session.open.size == 65_536
+}
+
+test "nothing is sent from a range that matched, or from one above or inside it" {
+  theirs = state_of(["PUT a 1 x"])
+  var session = begin(theirs.summary(ranges.root))
+  session.split(ranges.root, ranges.root.parts().map(part => theirs.summary(part)))
+
+  expect session.hand_over([range("3*"), range(each("c*", "*", "ca*"))], []) fails :not_open
+  expect session.hand_over([range("3*")], []) == [record("PUT b 2 y")]
+}
+
+test "a range is sent only once" {
+  var session = begin(Summary {})
+  expect session.hand_over([ranges.root, ranges.root], []) fails :not_open
+  expect session.hand_over([ranges.root], []).size == 3
+  expect session.hand_over([ranges.root], []) fails :not_open
+  expect session.report.sent == 3
+}
+
+test "a record isn't sent to a side that has it, or a newer one" {
+  var session = begin(Summary {})
+  theirs = [record("PUT a 1 x"), record("DEL b 2"), record("PUT c 2 stale")]
+  expect session.hand_over([ranges.root], theirs) == [record("DEL c 3")]
+}
+
+test "a range of more than a batch has to be split first" {
+  count = each(256, 257)
+  var session = Session(Frozen.of(state_of(List.filled_by(count, i => "DEL k{i} 1"))), Summary {})
+  if count == 256 {
+    expect session.hand_over([ranges.root], []).size == 256
+  } else {
+    expect session.hand_over([ranges.root], []) fails :too_many
+  }
 }

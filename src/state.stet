@@ -38,14 +38,17 @@ pub fn State.new() -> State { State {} }
 
 pub fn State.get(self, key: Str) -> Record? { @records.get((ranges.position_of(key), key)) }
 
+fn State.walk(self, range: Range) -> store.Iter<Place, Record> {
+  @records.all().from(range.start).through(range.end() - 1)
+}
+
+pub fn State.records_in(self, range: Range) -> List<Record> { @walk(range).values() }
+
 pub fn State.summary(self, range: Range) -> Summary {
   if range.depth <= saved_depth { return @saved_summary(range) }
 
   var summary = Summary {}
-  for row in @records.all().from(range.start).through(range.end() - 1) {
-    row.read(record => summary.add(record))
-  }
-
+  for row in @walk(range) { row.read(record => summary.add(record)) }
   summary
 }
 

@@ -4,7 +4,7 @@ import net
 import server/listener { Connection }
 import ./protocol { Request }
 import ./ranges { Range }
-import ./records
+import ./records { Record }
 import ./sessions { Session }
 import ./state { database }
 import ./summaries { PartSummaries, Summary }
@@ -65,6 +65,7 @@ fn serve_session(edit connection: Connection, theirs: Summary) -> Text {
   loop {
     reply = match next_request(edit connection) {
       :step(:split(range, parts)) => split(edit session, range, parts)
+      :step(:swap(chosen, incoming)) => swap_records(edit session, chosen, incoming)
       :step(:end) => return "OK {session.report_text()}"
       else => "ERR in_session"
     }
@@ -76,6 +77,14 @@ fn serve_session(edit connection: Connection, theirs: Summary) -> Text {
 fn split(edit session: Session, range: Range, theirs: PartSummaries) -> Text {
   session.split(range, theirs) catch refusal { return "ERR {refusal.name}" }
   "OK {protocol.parts_text(session.part_summaries(range))}"
+}
+
+// Outgoing records come from the session's view. Incoming ones are merged into the live table,
+// which may have newer records by now.
+fn swap_records(edit session: Session, chosen: [Range], incoming: [Record]) -> Text {
+  outgoing = session.hand_over(chosen, incoming) catch refusal { return "ERR {refusal.name}" }
+  session.count_received(incoming.size, corrected: state.save(incoming))
+  "OK {protocol.listing(outgoing)}"
 }
 
 pub fn send_goodbye(socket: net.Conn, reason: listener.EndReason) {
