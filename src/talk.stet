@@ -1,7 +1,9 @@
 // Handles one connection. A write gets its reply only once it's on disk.
 import error
 import net
+import tasks
 import server/listener { Connection }
+import server/slots
 import ./protocol { Request }
 import ./ranges { Range }
 import ./records { Record }
@@ -10,6 +12,10 @@ import ./state { database }
 import ./summaries { PartSummaries, Summary }
 
 const max_batch_bytes = records.max_batch_size * protocol.max_line_size
+
+// A session's view keeps replaced records in memory, so sessions are limited in number and length.
+const session_slots = slots.Limit { name: "sessions", max_per_key: 8 }
+const max_session_time = 30m
 
 pub const options: listener.Options = listener.Options {
   memory_per_connection: max_batch_bytes,
@@ -38,7 +44,7 @@ fn serve_requests(edit connection: Connection) {
       :get(key) => look_up(key)
       :write(batch) => "OK {state.save(batch)}"
       :sum(range) => "OK {database.state().summary(range).text()}"
-      :begin(theirs) => serve_session(edit connection, theirs)
+      :begin(theirs) => limit_session(() => serve_session(edit connection, theirs))
       :step(_) => "ERR no_session"
     }
 
@@ -54,6 +60,10 @@ fn next_request(edit connection: Connection) -> Request {
 fn look_up(key: Str) -> Text {
   record = database.state().get(key) else return "OK 0"
   "OK {protocol.listing([record])}"
+}
+
+fn limit_session<E>(run: fn() -> Text fails E) -> Text fails E {
+  slots.try_run(session_slots, "", () => tasks.limit_waits(max_session_time, run)) else "ERR busy"
 }
 
 // Replies to BEGIN and to the steps after it, and returns the reply to END.

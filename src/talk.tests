@@ -1,6 +1,6 @@
 // Repair sessions, in which the test plays the calling peer.
 import tasks
-import server/scenarios
+import server/scenarios { close, wait, write_bytes }
 import ./samples { range, state_of }
 import ./scenes { send, with_server }
 
@@ -96,5 +96,33 @@ test "when two peers and a writer act at once, the newest record stays and is co
     expect replies.count(reply => reply.ends_with("corrected=1")) == 1
     expect send("reader", "GET a") == "OK 1\nDEL a 3"
     expect send("reader", "SUM *") == "OK {state_of(["DEL a 3"]).summary(range("*")).text()}"
+  })
+}
+
+test "a ninth session has to wait until one ends or hangs up" {
+  with_server(() => {
+    for i in 0..8 {
+      expect send("peer-{i}", begin_empty) == "OK 0:0000000000000000"
+    }
+
+    expect send("late", begin_empty) == "ERR busy"
+    expect send("late", "GET a") == "OK 0"
+
+    if each(true, false) { close("peer-0") } else { _ = send("peer-0", "END") }
+    wait(1s)
+    expect send("late", begin_empty) == "OK 0:0000000000000000"
+  })
+}
+
+test "a session is cut off after half an hour, however active it is" {
+  with_server(() => {
+    _ = send("peer", begin_empty)
+    for _ in 0..35 {
+      wait(50s)
+      expect send("peer", "SWAP 0 *") == "ERR not_open"
+    }
+
+    wait(50s)
+    expect write_bytes("peer", "", 1s).is_closed()
   })
 }
