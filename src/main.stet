@@ -1,8 +1,9 @@
-// replica --listen HOST:PORT [--data DIR]
+// replica --listen HOST:PORT [--data DIR] [--peer HOST:PORT]
 //
 // One copy of a table, which a peer can compare with its own and repair (see README.md).
 import cli
 import net
+import settings
 import system
 import tasks
 import server/listener
@@ -11,8 +12,9 @@ import ./state { database }
 import ./talk
 
 data Options is cli.Cli {
-  listen: net.Address,  // where clients and peers connect
-  data: cli.File?,      // the folder that holds the table (data by default)
+  listen: net.Address,   // where clients and peers connect
+  data: cli.File?,       // the folder that holds the table (data by default)
+  peer: settings.Peer?,  // the replica that a REPAIR request calls
 }
 
 fn main() {
@@ -20,17 +22,17 @@ fn main() {
   options = cli.read<Options>("replica")
   data: Path = options.data?.path() else "data"
   with saved_state.Store = database.open_in(data) {
-    database.upkeep().run(() => listen(options.listen))
+    database.upkeep().run(() => listen(options.listen, options.peer))
   }
 }
 
-fn listen(address: net.Address) {
+fn listen(address: net.Address, peer: settings.Peer?) {
   has_listened = listener.serve(
     address.host,
     address.port,
     talk.options,
     port => Console.line("listening on {address.line_with_port(port)}"),
-    connection => talk.handle_connection(edit connection),
+    connection => talk.handle_connection(edit connection, peer),
     talk.send_goodbye,
   )
   if not has_listened { tasks.quit(1) }

@@ -1,4 +1,4 @@
-// Reads requests and words replies. README.md describes the protocol.
+// Reads and words the requests and replies. README.md describes the protocol.
 import server/listener { Connection }
 import ./ranges { Range }
 import ./records { Record, RecordKey }
@@ -10,7 +10,16 @@ pub const max_line_size = records.max_key_size + records.max_value_size + 32
 // The other side sent something that isn't part of the protocol.
 pub data Malformed {}
 
-pub type Request = get(RecordKey) | write(List<Record>) | sum(Range) | begin(Summary) | step(Step)
+// The peer answered `ERR word`.
+pub data Refused { word: Text }
+
+pub type Request =
+  | get(RecordKey)
+  | write(List<Record>)
+  | sum(Range)
+  | begin(Summary)
+  | step(Step)
+  | repair
 
 // A request that's made inside a session.
 pub type Step = split(Range, PartSummaries) | swap(List<Range>, List<Record>) | end
@@ -31,6 +40,7 @@ pub fn read_request(edit connection: Connection) -> Request {
       :step(:swap(chosen, read_records_in(edit connection, count, chosen)))
     }
     ["END"] => :step(:end)
+    ["REPAIR"] => :repair
     else => fail Malformed {}
   }
 }
@@ -66,10 +76,41 @@ fn parse_parts(words: [Str]) -> PartSummaries {
 fn required<T>(take parsed: T?) -> T { parsed else fail Malformed {} }
 
 // The number of records, and then a line for each.
-pub fn listing(batch: [Record]) -> Text {
-  var text = "{batch.size}"
-  for record in batch { text.add("\n{record.line()}") }
-  text
-}
+pub fn listing(batch: [Record]) -> Text { "{batch.size}{following_lines(batch)}" }
+
+fn following_lines(batch: [Record]) -> Text { batch.map(record => "\n{record.line()}").join("") }
 
 pub fn parts_text(parts: PartSummaries) -> Text { parts.map(part => part.text()).join(" ") }
+
+// ## The calling side
+
+pub fn swap_request(chosen: [Range], batch: [Record]) -> Text {
+  "SWAP {batch.size} {chosen.map(range => range.text()).join(" ")}{following_lines(batch)}"
+}
+
+// Returns what follows the reply's OK.
+fn read_reply(edit connection: Connection) -> Text {
+  line = read_line(edit connection)
+  if line.strip_prefix("ERR ") is some(word) { fail Refused { word } }
+  required(line.strip_prefix("OK "))
+}
+
+pub fn read_begin_reply(edit connection: Connection) -> Summary {
+  required(summaries.parse(read_reply(edit connection)))
+}
+
+pub fn read_split_reply(edit connection: Connection) -> PartSummaries {
+  parse_parts(read_reply(edit connection).split(' ').list())
+}
+
+pub fn read_swap_reply(edit connection: Connection, chosen: [Range]) -> List<Record> {
+  count = read_reply(edit connection)
+  read_records_in(edit connection, count, chosen)
+}
+
+// Returns how many records the peer's report says that it corrected.
+pub fn read_end_reply(edit connection: Connection) -> Int {
+  report = read_reply(edit connection)
+  (_, corrected) = report.cut_text(" corrected=")
+  required(required(corrected).parse_digits(10))
+}

@@ -1,12 +1,14 @@
 // Handles one connection. A write gets its reply only once it's on disk.
 import error
 import net
+import settings
 import tasks
 import server/listener { Connection }
 import server/slots
 import ./protocol { Request }
 import ./ranges { Range }
 import ./records { Record }
+import ./repair
 import ./sessions { Session }
 import ./state { database }
 import ./summaries { PartSummaries, Summary }
@@ -23,8 +25,8 @@ pub const options: listener.Options = listener.Options {
   shutdown_timeout: 4s,
 }
 
-pub fn handle_connection(edit connection: Connection) {
-  serve_requests(edit connection) catch e {
+pub fn handle_connection(edit connection: Connection, peer: settings.Peer?) {
+  serve_requests(edit connection, peer) catch e {
     match e {
       listener.EndReason(reason) => fail reason
 
@@ -38,7 +40,7 @@ pub fn handle_connection(edit connection: Connection) {
   }
 }
 
-fn serve_requests(edit connection: Connection) {
+fn serve_requests(edit connection: Connection, peer: settings.Peer?) {
   loop {
     reply = match next_request(edit connection) {
       :get(key) => look_up(key)
@@ -46,6 +48,10 @@ fn serve_requests(edit connection: Connection) {
       :sum(range) => "OK {database.state().summary(range).text()}"
       :begin(theirs) => limit_session(() => serve_session(edit connection, theirs))
       :step(_) => "ERR no_session"
+      :repair => {
+        connection.flush()  // Earlier replies shouldn't wait for the whole repair.
+        call_peer(peer)
+      }
     }
 
     connection.send("{reply}\n")
@@ -64,6 +70,14 @@ fn look_up(key: Str) -> Text {
 
 fn limit_session<E>(run: fn() -> Text fails E) -> Text fails E {
   slots.try_run(session_slots, "", () => tasks.limit_waits(max_session_time, run)) else "ERR busy"
+}
+
+fn call_peer(peer: settings.Peer?) -> Text {
+  address = peer else return "ERR no_peer"
+  limit_session(() => "OK {repair.run(address)}") catch repair.PeerFailed(failure) {
+    Log.line("can't finish a repair with the peer: {failure.why}")
+    "ERR peer_failed"
+  }
 }
 
 // Replies to BEGIN and to the steps after it, and returns the reply to END.

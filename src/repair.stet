@@ -1,0 +1,92 @@
+// The calling side of a session, which repairs this replica and its peer against each other.
+import error
+import net
+import settings
+import server/listener { Connection }
+import ./differences { Difference }
+import ./protocol
+import ./ranges { Range }
+import ./sessions { Session }
+import ./state { database }
+
+const reply_timeout = 30s
+
+// This many splits are sent before any reply is read, to save round trips. They take under 40 KB,
+// so the sockets can hold them, and neither side is stuck writing to the other.
+const splits_per_round = 64
+
+pub data PeerFailed { why: LogLine }
+
+// Runs a whole session with the peer, and returns the report. If it fails partway, the corrections
+// so far stay saved, and the next repair has less to do.
+pub fn run(peer: settings.Peer) -> Text {
+  socket = net.connect(peer.host, peer.port) catch e { fail PeerFailed { why: "{e}" } }
+  var connection = listener.wrap_outgoing(socket.id(), reply_timeout)
+  converse(edit connection) catch e {
+    match e {
+      listener.EndReason(reason) => fail PeerFailed { why: "{reason}" }
+      protocol.Refused(refused) => fail PeerFailed { why: "it answered ERR {refused.word}" }
+      protocol.Malformed(_) | sessions.Refusal(_) => fail PeerFailed {
+        why: "it broke the protocol",
+      }
+      error.Error(not_saved) => fail not_saved
+    }
+  }
+}
+
+fn converse(edit connection: Connection) -> Text {
+  view = database.state()
+  ours = view.summary(ranges.root)
+  connection.send("BEGIN {ours.text()}\n")
+  theirs = protocol.read_begin_reply(edit connection)
+
+  var session = Session(view, theirs)
+  descend(edit connection, edit session, differences.among([ranges.root], [ours], [theirs]))
+
+  connection.send("END\n")
+  "{session.report_text()} peer_corrected={protocol.read_end_reply(edit connection)}"
+}
+
+// Swaps the differences that are narrow enough, and splits the others, depth first.
+fn descend(edit connection: Connection, edit session: Session, found: [Difference]) {
+  for chosen in differences.batches(found.filter(it => it.is_ready_to_swap())) {
+    swap_records(edit connection, edit session, chosen)
+  }
+
+  wide = found.filter(it => not it.is_ready_to_swap()).map(it => it.range)
+  for round in wide.chunks(splits_per_round) {
+    narrower = split_all(edit connection, edit session, round)
+    descend(edit connection, edit session, narrower)
+  }
+}
+
+// Returns the parts of these ranges that differ.
+fn split_all(
+  edit connection: Connection,
+  edit session: Session,
+  wide: [Range],
+) -> List<Difference> {
+  ours = wide.map(range => session.part_summaries(range))
+  var requests = ""
+  for i, range in wide {
+    requests.add("SPLIT {range.text()} {protocol.parts_text(ours[i])}\n")
+  }
+
+  connection.send(requests)
+
+  var found = List<Difference>()
+  for i, range in wide {
+    theirs = protocol.read_split_reply(edit connection)
+    session.split(range, theirs)
+    found.append(differences.among(range.parts(), ours[i], theirs))
+  }
+
+  found
+}
+
+fn swap_records(edit connection: Connection, edit session: Session, chosen: [Range]) {
+  outgoing = session.hand_over(chosen, theirs: [])
+  connection.send("{protocol.swap_request(chosen, outgoing)}\n")
+  incoming = protocol.read_swap_reply(edit connection, chosen)
+  session.count_received(incoming.size, corrected: state.save(incoming))
+}
