@@ -43,6 +43,15 @@ pub fn Record.is_newer_than(self, other: Record) -> Bool {
   }
 }
 
+// So among any records for a key, one is the newest, whatever order they're compared in.
+pub proof fn newness_is_a_total_order(a: Record, b: Record, c: Record) {
+  claim not (a.is_newer_than(b) and b.is_newer_than(a))
+  claim if a.is_newer_than(b) and b.is_newer_than(c) { a.is_newer_than(c) }
+  claim a.is_newer_than(b)
+    or b.is_newer_than(a)
+    or (a.version == b.version and a.content == b.content)
+}
+
 // The command that writes this record, without a line ending.
 pub fn Record.line(self) -> Text { line_of(@key, @version, @content) }
 

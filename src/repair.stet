@@ -56,6 +56,8 @@ fn descend(edit connection: Connection, edit session: Session, found: [Differenc
   wide = found.filter(it => not it.is_ready_to_swap()).map(it => it.range)
   for round in wide.chunks(splits_per_round) {
     narrower = split_all(edit connection, edit session, round)
+
+    // allow(may-not-terminate): Each call is one level deeper, and the tree has 15 below its root.
     descend(edit connection, edit session, narrower)
   }
 }

@@ -30,7 +30,8 @@ pub State is saved_state.Stored {
       (none, _) => true
     })
 
-    tx.guard_rule("a record only gives way to a newer one", only_newer)
+    kept_only_newer = tx.keeps_rule("a record only gives way to a newer one", only_newer)
+    proved require kept_only_newer
   }
 }
 
@@ -57,6 +58,22 @@ fn State.saved_summary(self, range: Range) -> Summary { @summaries.get(range) el
 
 // Keeps the record if it's the newest for its key, and returns whether it was.
 pub fn State.merge(edit self, record: Record) -> Bool {
+  spec at = (record.position, record.key)
+  spec was = (old @records).row(at)
+
+  claim result == if was is some(earlier) { record.is_newer_than(earlier) } else { true }
+  claim if result {
+    @records.row(at) == some(record) and @records.differs_only_at(old @records, at)
+  }
+
+  claim if not result { identical(self, old self) }
+
+  // Whatever "newer" means, a version never goes down, and a deletion holds at its own version.
+  claim if result and was is some(earlier) {
+    record.version > earlier.version
+      or (record.version == earlier.version and earlier.content is :row(_))
+  }
+
   place: Place = (record.position, record.key)
   previous = @records.get(place)
   if previous is some(held) and not record.is_newer_than(held) { return false }
