@@ -24,6 +24,11 @@ pub fn position_of(key: Str) -> Position {
 
 // The range of this depth that has the position.
 pub fn around(position: Position, depth: Depth) -> Range {
+  claim result.depth == depth and result.has(position)
+  claim every other: Range {
+    if other.depth == depth and other.has(position) { other == result }
+  }
+
   Range { start: position - position % width_at(depth), depth }
 }
 

@@ -32,8 +32,33 @@ pub State is saved_state.Stored {
 
     kept_only_newer = tx.keeps_rule("a record only gives way to a newer one", only_newer)
     proved require kept_only_newer
+
+    if not tx.skips_proof {
+      proved require if before.is_valid() { after.is_valid() }
+    }
   }
 }
+
+// Each record is in its place, and the saved summaries depend on nothing but the records.
+spec fn State.is_valid(self) -> Bool {
+  @has_records_in_place() and every range: Range {
+    if range.depth <= saved_depth { sums_up(@saved_summary(range), @records, range) }
+  }
+}
+
+pub spec fn State.has_records_in_place(self) -> Bool {
+  every place: Place {
+    if @records.row(place) is some(record) { place == (record.position, record.key) }
+  }
+}
+
+spec fn sums_up(summary: Summary, rows: store.Table<Place, Record>, range: Range) -> Bool {
+  count = rows.sum(record => if range.has(record.position) { 1 } else { 0 })
+  total = rows.sum(record => if range.has(record.position) { Int(record.digest) } else { 0 })
+  summary.count == count and summary.checksum == total.floor_mod(1 << 64)
+}
+
+pub proof fn a_new_state_is_valid() { claim State {}.is_valid() }
 
 pub fn State.new() -> State { State {} }
 
@@ -67,6 +92,7 @@ pub fn State.merge(edit self, record: Record) -> Bool {
   }
 
   claim if not result { identical(self, old self) }
+  claim if (old self).is_valid() { @is_valid() }
 
   // Whatever "newer" means, a version never goes down, and a deletion holds at its own version.
   claim if result and was is some(earlier) {
@@ -79,7 +105,15 @@ pub fn State.merge(edit self, record: Record) -> Bool {
   if previous is some(held) and not record.is_newer_than(held) { return false }
 
   @records.put(place, record)
-  for depth in 0..=saved_depth {
+  for depth in 0..saved_depth + 1 {
+    invariant every other: Range {
+      if other.depth < depth and other.has(record.position) {
+        is_adjusted(@saved_summary(other), (old self).saved_summary(other), previous, record)
+      } else {
+        @saved_summary(other) == (old self).saved_summary(other)
+      }
+    }
+
     range = ranges.around(record.position, depth)
     var summary = @saved_summary(range)
     if previous is some(replaced) { summary.remove(replaced) }
@@ -88,6 +122,12 @@ pub fn State.merge(edit self, record: Record) -> Bool {
   }
 
   true
+}
+
+spec fn is_adjusted(now: Summary, was: Summary, removed: Record?, added: Record) -> Bool {
+  total = Int(was.checksum) - Int(removed?.digest else 0) + Int(added.digest)
+  now.count == was.count + (if removed is none { 1 } else { 0 })
+    and now.checksum == total.floor_mod(1 << 64)
 }
 
 // Merges the records in one change. Returns how many were kept, once they're on disk.
