@@ -33,15 +33,28 @@ pub fn around(position: Position, depth: Depth) -> Range {
 }
 
 // The first position after the range.
-pub fn Range.end(self) -> Int { @start + width_at(@depth) }
+pub fn Range.end(self) -> Int {
+  claim result > @start
+
+  @start + width_at(@depth)
+}
 
 pub fn Range.has(self, position: Position) -> Bool { @start <= position < @end() }
+
+pub spec fn Range.is_apart_from(self, other: Range) -> Bool {
+  @end() <= other.start or other.end() <= @start
+}
 
 pub fn Range.can_split(self) -> Bool { @depth < max_depth }
 
 // The ranges that share one more digit, in order.
 pub fn Range.parts(self) -> List<Range> {
   require @can_split()
+  claim result.size == fanout
+  claim every part in result { @start <= part.start and part.end() <= @end() }
+  claim every i in 0..fanout {
+    every j in 0..i { result[j].end() <= result[i].start }
+  }
 
   depth = @depth + 1
   List.filled_by(fanout, digit => Range { start: @start + digit * width_at(depth), depth })

@@ -6,7 +6,7 @@ import ./records { Record }
 import ./state { State }
 import ./summaries { PartSummaries, Summary }
 
-// This limits a session's memory. A peer that goes depth first needs only a few hundred.
+// This limits a session's memory. A peer that goes depth first needs far fewer.
 const max_open_ranges = 65_536
 
 // A refused step leaves the session as it was.
@@ -28,15 +28,42 @@ pub type Session {
   open: Set<Range> = Set(),
   pub readonly report: Report = Report {},
 }
+  claim every a in @open {
+    every b in @open { a == b or a.is_apart_from(b) }
+  }
+
+  // The view never changes, and a range that's settled stays so.
+  claim every pub method { identical(@view, old @view) }
+  claim every pub method {
+    every range: Range {
+      if (old self).is_settled(range) { @is_settled(range) }
+    }
+  }
+
+// No open range reaches into this one, so nothing more can be sent from it.
+spec fn Session.is_settled(self, range: Range) -> Bool {
+  every open in @open { open.is_apart_from(range) }
+}
 
 // Begins by comparing the whole table with the other side's summary of it.
 pub fn Session.new(take view: Frozen<State>, theirs: Summary) -> Session {
+  claim if view.summary(ranges.root) == theirs {
+    result.is_settled(ranges.root)
+  } else {
+    result.open.has(ranges.root)
+  }
+
   var session = Session { view }
   session.compare(ranges.root, theirs)
   session
 }
 
 fn Session.compare(edit self, range: Range, theirs: Summary) {
+  proved require @is_settled(range)
+  claim @open.has(range) == (@view.summary(range) != theirs)
+  claim every other: Range { other == range or @open.has(other) == (old @open).has(other) }
+  claim identical(@view, old @view)
+
   @report.compared += 1
   if @view.summary(range) == theirs { @report.matched += 1 } else { @open.add(range) }
 }
@@ -49,23 +76,55 @@ pub fn Session.part_summaries(self, range: Range) -> PartSummaries {
 
 // Replaces an open range by those of its parts that differ.
 pub fn Session.split(edit self, range: Range, theirs: PartSummaries) {
+  claim if succeeds {
+    every i, part in range.parts() {
+      if @view.summary(part) == theirs[i] { @is_settled(part) } else { @open.has(part) }
+    }
+  }
+
   if not @open.has(range) { fail Refusal.not_open }
   if not range.can_split() { fail Refusal.too_deep }
   if @open.size - 1 + ranges.fanout > max_open_ranges { fail Refusal.too_many }
 
   @open.swap_remove(range)
-  for i, part in range.parts() { @compare(part, theirs[i]) }
+  parts = range.parts()
+  for i, part in parts {
+    invariant every open in @open {
+      (open != range and (old @open).has(open)) or parts[..i].has(open)
+    }
+
+    invariant every j in 0..i {
+      @open.has(parts[j]) == (@view.summary(parts[j]) != theirs[j])
+    }
+
+    @compare(part, theirs[i])
+  }
 }
 
 // Closes these open ranges, and returns the records to send from them. It leaves out any that
 // `theirs` shows the other side has no use for.
 pub fn Session.hand_over(edit self, chosen: [Range], theirs: [Record]) -> List<Record> {
+  // Nothing is sent from a range that matched, or that was sent before.
+  claim if succeeds and @view.has_records_in_place() {
+    every settled: Range {
+      if (old self).is_settled(settled) {
+        every record in result { not settled.has(record.position) }
+      }
+    }
+  }
+
+  claim if succeeds {
+    every range in chosen { @is_settled(range) }
+  }
+
   if not chosen.all(range => @open.has(range)) { fail Refusal.not_open }
   if Set.of(chosen).size < chosen.size { fail Refusal.not_open }
   if chosen.sum(range => @count_in(range)) > records.max_batch_size { fail Refusal.too_many }
 
   var outgoing = List<Record>()
-  for range in chosen {
+  for i, range in chosen {
+    invariant every open in @open { (old @open).has(open) and not chosen[..i].has(open) }
+
     @open.swap_remove(range)
     for record in @view.records_in(range) {
       if is_news(record, theirs) { outgoing.push(record) }

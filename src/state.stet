@@ -68,7 +68,13 @@ fn State.walk(self, range: Range) -> store.Iter<Place, Record> {
   @records.all().from(range.start).through(range.end() - 1)
 }
 
-pub fn State.records_in(self, range: Range) -> List<Record> { @walk(range).values() }
+pub fn State.records_in(self, range: Range) -> List<Record> {
+  claim if @has_records_in_place() {
+    every record in result { range.has(record.position) }
+  }
+
+  @walk(range).values()
+}
 
 pub fn State.summary(self, range: Range) -> Summary {
   if range.depth <= saved_depth { return @saved_summary(range) }
