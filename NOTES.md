@@ -14,3 +14,10 @@
 5. After a finished repair, both copies have the newest of all that either had when it began.
 6. A write or a correction that was confirmed is never lost.
 7. The report says what was really compared, sent and corrected.
+
+## Other rules
+- A write that arrives during a session reaches the other copy in the next repair.
+- Each swap is saved as it arrives. A repair that breaks off keeps its corrections, and the next one does the rest.
+- A repair runs only when someone asks for it.
+- A session is cut off after 30 minutes. A REPAIR counts as a session on both sides.
+- A connection is closed if it's silent for 60 s, or takes that long over one request. REPAIR gives up on a peer that's silent for 30 s.
