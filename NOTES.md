@@ -20,4 +20,4 @@
 - Each swap is saved as it arrives. A repair that breaks off keeps its corrections, and the next one does the rest.
 - A repair runs only when someone asks for it.
 - A session is cut off after 30 minutes. A REPAIR counts as a session on both sides.
-- A connection is closed if it's silent for 60 s, or takes that long over one request. REPAIR gives up on a peer that's silent for 30 s.
+- A connection is closed if it's silent for 60 s. REPAIR gives up on a peer that's silent for 30 s.

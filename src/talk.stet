@@ -19,9 +19,9 @@ const max_batch_bytes = records.max_batch_size * protocol.max_line_size
 const session_slots = slots.Limit { name: "sessions", max_per_key: 8 }
 const max_session_time = 30m
 
+// A request has no time limit of its own, since a full batch can take minutes on a slow link.
 pub const options: listener.Options = listener.Options {
   memory_per_connection: max_batch_bytes,
-  request_read_timeout: 60s,
   shutdown_timeout: 4s,
 }
 

@@ -126,3 +126,12 @@ test "a session is cut off after half an hour, however active it is" {
     expect write_bytes("peer", "", 1s).is_closed()
   })
 }
+
+test "a swap may take minutes to arrive" {
+  with_server(() => {
+    _ = send("peer", "BEGIN 3:0000000000000001\nSWAP 3 *")
+    for key in ["a", "b"] { expect send("peer", "PUT {key} 1 v") == "" }  // Each waits for 50 s.
+    expect send("peer", "PUT c 1 v") == "OK 0"
+    expect send("peer", "END").ends_with("received=3 corrected=3")
+  })
+}
