@@ -1,6 +1,6 @@
 // Repairs between two real replicas, and against a peer that the test plays.
 import tasks
-import server/scenarios { connect_to, listen_at, main_host, write_bytes }
+import server/scenarios { connect_to, listen_at, main_host, set_disk_fault, write_bytes }
 import ./main as replica
 import ./samples { newest_lines, state_of, Write }
 import ./scenes { send, with_server }
@@ -105,6 +105,24 @@ test "whatever fails, a confirmed repair is kept, and a broken one can be finish
     connect_to("right", 9000)
     if not reply.starts_with("OK ") { expect send("left", "REPAIR").starts_with("OK ") }
     expect_both_to_hold(["DEL a 2", "PUT b 2 fresh"])
+  })
+}
+
+test "a replica with a full disk can hand its records over, but confirms no correction" {
+  with_left(() => {
+    load("left", ["PUT a 1 x"])
+    set_disk_fault(:full)
+    _ = send("caller", "BEGIN 0:0000000000000000")
+    expect send("caller", "SWAP 0 *") == "OK 1\nPUT a 1 x"
+
+    listen_at("peer", 9000)
+    _ = write_bytes("left", "REPAIR\n", 1s)
+    _ = write_bytes("peer", "OK 1:0000000000000001\nOK 1\nDEL a 2\n", 1s)
+    expect write_bytes("left", "", 10s).bytes() == "ERR not_saved\n"
+    expect send("reader", "GET a") == "OK 1\nPUT a 1 x"
+
+    _ = send("later", "BEGIN 0:0000000000000000")
+    expect send("later", "SWAP 0 *") == "OK 1\nPUT a 1 x"
   })
 }
 
