@@ -1,8 +1,8 @@
 // Repairs between two real replicas, and against a peer that the test plays.
 import tasks
-import server/scenarios { connect_to, listen_at, main_host, set_disk_fault, write_bytes }
+import server/scenarios { connect_to, listen_at, main_host, set_disk_fault, wait, write_bytes }
 import ./main as replica
-import ./samples { newest_lines, state_of, Write }
+import ./samples { newest_lines, parts_of, state_of, Write }
 import ./scenes { send, with_server }
 
 with scenarios
@@ -145,5 +145,80 @@ test "a peer that refuses or talks nonsense fails the repair" {
     expect write_bytes("peer", "", 1s).bytes() == "BEGIN 0:0000000000000000\n"
     _ = write_bytes("peer", each("ERR busy\n", "OK what\n", "OK 1:0000000000000001\nOK 257\n"), 1s)
     expect write_bytes("left", "", 1s).bytes() == "ERR peer_failed\n"
+  })
+}
+
+// Sends a reply as the peer, and returns the caller's next request.
+fn answer(reply: Str) -> Text { send("peer", reply) }
+
+// Starts a REPAIR, and returns its BEGIN.
+fn start_repair() -> Text {
+  listen_at("peer", 9000)
+  _ = write_bytes("left", "REPAIR\n", 1s)
+  heard("peer")
+}
+
+fn heard(connection: Str) -> Text {
+  write_bytes(connection, "", 1s).bytes().utf8_lossy().trim_suffix("\n")
+}
+
+// The keys a, b and c are in the ranges c*, 3* and 2*.
+test "a swap's reply is only saved if all of its records are from the swapped ranges" {
+  with_left(() => {
+    load("left", ["PUT a 1 x", "PUT b 1 x"])
+    theirs: List<Text> = ["PUT a 1 x", "PUT b 2 y"]
+    _ = start_repair()
+    _ = answer("OK {state_of(theirs).summary(ranges.root).text()}")
+    expect answer("OK {parts_of(theirs, "*")}") == "SWAP 1 3*\nPUT b 1 x"
+
+    if each(true, false) {
+      expect answer("OK 1\nPUT b 2 y") == "END"
+      expect send("reader", "GET b") == "OK 1\nPUT b 2 y"
+      return
+    }
+
+    stray = each("PUT a 9 stray", "DEL a 9", "PUT c 1 stray")
+    expect answer(each("OK 1\n{stray}", "OK 2\nPUT b 2 y\n{stray}", "OK 2\n{stray}\nPUT b 2 y"))
+      == ""
+    expect heard("left") == "ERR peer_failed"
+    expect send("reader", "GET a\nGET b\nGET c") == "OK 1\nPUT a 1 x\nOK 1\nPUT b 1 x\nOK 0"
+  })
+}
+
+test "an older record in a swap's reply is received, and corrects nothing" {
+  with_left(() => {
+    load("left", ["DEL a 2"])
+    _ = start_repair()
+    expect answer("OK 1:0000000000000001") == "SWAP 1 *\nDEL a 2"
+    expect answer("OK 1\n{each("PUT a 1 old", "PUT a 2 tied", "DEL a 2")}") == "END"
+    _ = answer("OK compared=1 matched=0 unresolved=0 sent=1 received=1 corrected=1")
+    expect heard("left")
+      == "OK compared=1 matched=0 unresolved=0 sent=1 received=1 corrected=0 peer_corrected=1"
+    expect send("reader", "GET a") == "OK 1\nDEL a 2"
+  })
+}
+
+test "a repair that breaks off keeps its corrections, and reports no success" {
+  with_left(() => {
+    _ = start_repair()
+    expect answer("OK 1:0000000000000001") == "SWAP 0 *"
+    expect answer("OK 1\nPUT a 1 x") == "END"
+    _ = answer(each("ERR no_session", "OK done"))
+    expect heard("left") == "ERR peer_failed"
+    expect send("reader", "GET a") == "OK 1\nPUT a 1 x"
+  })
+}
+
+test "a repair waits 30 s for its peer, and counts as a session meanwhile" {
+  with_left(() => {
+    for i in 0..7 { _ = send("caller-{i}", "BEGIN 0:0000000000000000") }
+    _ = start_repair()
+    expect send("late", each("BEGIN 0:0000000000000000", "REPAIR")) == "ERR busy"
+
+    wait(26s)
+    expect heard("left") == ""
+    wait(3s)
+    expect heard("left") == "ERR peer_failed"
+    expect send("late", "BEGIN 0:0000000000000000") == "OK 0:0000000000000000"
   })
 }

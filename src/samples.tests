@@ -25,6 +25,12 @@ pub fn state_of(lines: [Text]) -> State {
   state
 }
 
+// The summaries that a table of these lines has for a range's parts.
+pub fn parts_of(lines: [Text], word: Str) -> Text {
+  copy_of_table = state_of(lines)
+  range(word).parts().map(part => copy_of_table.summary(part).text()).join(" ")
+}
+
 // A plain model of the table, which gives the line of each key's newest write.
 pub fn newest_lines(writes: [Write]) -> List<Text> {
   var newest = Map<Int, Text>()

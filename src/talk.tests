@@ -1,18 +1,12 @@
 // Repair sessions, in which the test plays the calling peer.
 import tasks
 import server/scenarios { close, wait, write_bytes }
-import ./samples { range, state_of }
+import ./samples { parts_of, range, state_of }
 import ./scenes { send, with_server }
 
 with scenarios
 
 const begin_empty = "BEGIN 0:0000000000000000"
-
-// The summaries that a table of these lines has for a range's parts.
-fn parts_of(lines: [Text], word: Str) -> Text {
-  copy_of_table = state_of(lines)
-  range(word).parts().map(part => copy_of_table.summary(part).text()).join(" ")
-}
 
 test "a session's view stays as it began while writes arrive" {
   with_server(() => {
