@@ -7,6 +7,9 @@ pub fn record(line: Str) -> Record { records.parse(line) else panic("not a recor
 
 pub fn range(word: Str) -> Range { ranges.parse(word) else panic("not a range") }
 
+// These keys' hashes both begin with 381d930f0e42de8, so no split can part them.
+pub const twin_keys: (Text, Text) = ("6438a6760e6e66b", "f2e98ca7950ef7c")
+
 // A generated write. There are few keys and versions, so writes often clash and tie.
 pub data Write { key: KeyNumber, version: SmallVersion, content: SampleContent }
 

@@ -1,6 +1,5 @@
-import codec
 import random
-import sha256
+import ./plain { hex_hash, PlainTable }
 import ./samples { newest_lines, range, record, state_of, Write }
 
 // Returns whether the rules allow this edit of a State in which k was deleted at version 5.
@@ -21,21 +20,6 @@ test "the store refuses a change that goes back to an older record or drops one"
   expect not is_allowed(state => state.records.remove(place))
 }
 
-// Works out a summary from the lines alone, as README.md defines it.
-fn plain_summary(lines: [Text], digits: Str) -> Summary {
-  var count = 0, checksum: u64 = 0
-  for line in lines {
-    if hex_hash(line.split(' ').list()[1]).starts_with(digits) {
-      count += 1
-      checksum = checksum +% (sha256.sha256(line).be64(0) else panic("a short hash"))
-    }
-  }
-
-  Summary { count, checksum }
-}
-
-fn hex_hash(key: Str) -> Text { codec.hex(sha256.sha256(key)) }
-
 test "in any order of arrival, every depth sums up the newest records" (
   writes: List<Write>,
   key: samples.KeyNumber,
@@ -44,11 +28,27 @@ test "in any order of arrival, every depth sums up the newest records" (
   var lines = writes.map(write => write.line()), rng = random.new(seed)
   rng.shuffle(edit lines)
   state = state_of(lines)
-  newest = newest_lines(writes)
+  newest = PlainTable(newest_lines(writes))
 
   for depth in 0..=ranges.max_depth {
     digits = hex_hash("k{key}").first_bytes(depth)
-    expect state.summary(range("{digits}*")) == plain_summary(newest, digits)
+    expect state.summary(range("{digits}*")).text() == newest.summary("{digits}*")
+  }
+}
+
+test "keys with the same position are kept apart, and summed together at every depth" {
+  (first, second) = samples.twin_keys
+  expect ranges.position_of(first) == ranges.position_of(second)
+
+  lines: List<Text> = ["PUT {first} 2 x", "PUT {second} 1 y", "DEL {first} 3", "PUT other 1 z"]
+  state = state_of(each(lines, lines.reversed()))
+  expect state.get(first) == record("DEL {first} 3")
+  expect state.get(second) == record("PUT {second} 1 y")
+  for depth in 0..=ranges.max_depth {
+    word = "{hex_hash(first).first_bytes(depth)}*"
+    expect state.summary(range(word)).text() == PlainTable(lines).summary(word)
+    expect state.records_in(range(word)).map(it => it.line()).sorted()
+      == PlainTable(lines).within([word]).lines()
   }
 }
 
