@@ -55,6 +55,11 @@ pub fn PlainTable.summary(self, range: Str) -> Text {
   "{count}:{checksum.hex(16)}"
 }
 
+pub fn PlainTable.part_summaries(self, range: Str) -> List<Text> {
+  inside = @within([range])
+  parts(range).map(part => inside.summary(part))
+}
+
 pub fn parts(range: Str) -> List<Text> {
   List.filled_by(16, digit => "{range.trim_suffix("*")}{digit.hex(1)}*")
 }

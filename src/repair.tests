@@ -1,17 +1,10 @@
 // Repairs between two real replicas, and against a peer that the test plays.
 import tasks
 import server/scenarios { connect_to, listen_at, main_host, set_disk_fault, wait, write_bytes }
-import ./main as replica
-import ./samples { newest_lines, parts_of, state_of, Write }
-import ./scenes { send, with_server }
+import ./samples { newest_lines, numbered_rows, parts_of, state_of, Write }
+import ./scenes { heard, load, send, with_left, with_server }
 
 with scenarios
-
-// The replica "left" is at port 8090, and expects its peer at 9000.
-fn with_left(scene: fn()) {
-  flags: [Str] = ["--listen", "127.0.0.1:8090", "--peer", "127.0.0.1:9000"]
-  scenarios.run(replica.main, settings: flags, scene)
-}
 
 fn with_pair(scene: fn()) {
   with_left(() => {
@@ -19,16 +12,6 @@ fn with_pair(scene: fn()) {
     connect_to("right", 9000)
     scene()
   })
-}
-
-fn load(side: Str, lines: [Text]) {
-  for batch in lines.chunks(256) {
-    expect send(side, "BATCH {batch.size}\n{batch.join("\n")}").starts_with("OK ")
-  }
-}
-
-fn numbered_rows(count: Size, version: Int) -> List<Text> {
-  List.filled_by(count, i => "PUT k{i} {version} v")
 }
 
 fn expect_both_to_hold(lines: [Text]) {
@@ -156,10 +139,6 @@ fn start_repair() -> Text {
   listen_at("peer", 9000)
   _ = write_bytes("left", "REPAIR\n", 1s)
   heard("peer")
-}
-
-fn heard(connection: Str) -> Text {
-  write_bytes(connection, "", 1s).bytes().utf8_lossy().trim_suffix("\n")
 }
 
 // The keys a, b and c are in the ranges c*, 3* and 2*.

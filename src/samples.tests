@@ -22,6 +22,10 @@ pub fn Write.line(self) -> Text {
   "PUT k{@key} {@version} {@content.name}"
 }
 
+pub fn numbered_rows(count: Size, version: Int) -> List<Text> {
+  List.filled_by(count, i => "PUT k{i} {version} v")
+}
+
 pub fn state_of(lines: [Text]) -> State {
   var state = State.new()
   for line in lines { _ = state.merge(record(line)) }

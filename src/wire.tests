@@ -1,0 +1,111 @@
+// Repairs between two real replicas, in which the test carries the lines from one to the other. A
+// referee checks each line, and the reports.
+import random
+import server/scenarios { connect_to, listen_at, main_host, write_bytes }
+import ./plain { PlainTable }
+import ./referee { Referee }
+import ./samples { numbered_rows, twin_keys }
+import ./scenes { heard, load, send, with_left }
+
+with scenarios
+
+// Has a replica with the `left` lines repair one with the `right` lines.
+fn watch_repair(left: [Text], right: [Text]) -> Referee {
+  var referee = Referee(caller: left, server: right)
+  with_left(() => {
+    main_host().start_service("--listen 127.0.0.1:9001 --data right")
+    connect_to("right", 9001)
+    load("left", left)
+    load("right", right)
+
+    listen_at("caller", 9000)
+    connect_to("server", 9001)
+    _ = write_bytes("left", "REPAIR\n", 1s)
+    var requests = heard("caller")
+    while not referee.has_ended {
+      replies = send("server", requests)
+      referee.follow(requests, replies)
+      requests = send("caller", replies)
+    }
+
+    expect requests == ""
+    expect heard("left") == referee.caller_report()
+    expect_to_hold("left", PlainTable(left + right))
+    expect_to_hold("right", PlainTable(left + right))
+  })
+
+  referee
+}
+
+// Reads each record back, since a right checksum wouldn't show that it can be found.
+fn expect_to_hold(side: Str, expected: PlainTable) {
+  expect send(side, "SUM *") == "OK {expected.summary("*")}"
+  for rows in expected.rows.chunks(500) {
+    expect send(side, rows.map(row => "GET {row.key}").join("\n"))
+      == rows.map(row => "OK 1\n{row.line}").join("\n")
+  }
+}
+
+test "a repair sends the records that differ, and its report counts what was on the wire" {
+  common = numbered_rows(1_000, 1)
+  referee = watch_repair(common + ["PUT k1 2 edited", "PUT extra 1 new"], common + ["DEL k2 2"])
+  expect referee.server.received.sorted() == ["PUT extra 1 new", "PUT k1 2 edited", "PUT k2 1 v"]
+  expect referee.caller.received == ["DEL k2 2"]
+  expect referee.matched.size > 0
+}
+
+test "a repair that needs several batches and rounds leaves nothing out" {
+  (left, right) = each((700, 0), (0, 700), (700, 700))
+  referee = watch_repair(numbered_rows(left, 1), numbered_rows(right, 2))
+  expect referee.caller.corrected + referee.server.corrected == 700
+}
+
+test "a repair goes down to a single position if two keys share one" {
+  (first, second) = twin_keys
+  common: List<Text> = ["PUT {first} 1 same", "PUT {second} 1 stale", "PUT other 1 same"]
+  newer = common + ["DEL {second} 2"]
+  referee = if each(true, false) {
+    watch_repair(newer, common)
+  } else {
+    watch_repair(common, newer)
+  }
+
+  expect referee.compared.size == 1 + 15 * 16
+  expect referee.caller.corrected + referee.server.corrected == 1
+}
+
+// How many keys there are, and the chance that a side has drifted at each.
+table Drift | keys: Int | percent: Int {
+  tiny      | 4         | 50
+  rare      | 600       | 1
+  common    | 400       | 20
+  total     | 300       | 100
+}
+
+// At each key that has drifted, this side missed the common write or took another.
+fn drawn_table(drift: Drift, edit rng: random.Rng) -> List<Text> {
+  var lines = List<Text>()
+  for key in 0..drift.keys {
+    if rng.below(100) >= drift.percent {
+      lines.push("PUT k{key} 1 v1")
+      continue
+    }
+
+    match rng.below(3) {
+      0 => lines.push("PUT k{key} {rng.below(3)} v{rng.below(3)}")
+      1 => lines.push("DEL k{key} {rng.below(3)}")
+      else => {}
+    }
+  }
+
+  lines
+}
+
+test "drawn tables of hundreds of keys end up with the newest of both" (drift: Drift, seed: u64) {
+  set_time_limit(120s)
+  var rng = random.new(seed)
+  referee = watch_repair(drawn_table(drift, edit rng), drawn_table(drift, edit rng))
+
+  // The caller sent nothing that the server already had.
+  expect not Set.of(referee.server.view.lines()).has_any(Set.of(referee.server.received))
+}
