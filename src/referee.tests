@@ -11,6 +11,7 @@ pub data Referee {
   compared: List<Text> = [],
   matched: List<Text> = [],
   open: Set<Text> = Set(),
+  rounds: Int = 0,
   has_ended: Bool = false,
 }
 
@@ -28,8 +29,9 @@ fn Side.receive(edit self, lines: [Text]) {
   @write(lines)
 }
 
-// Takes what the caller sent before it waited, and the server's replies to that.
+// A round is what the caller sent before it waited, and the server's replies to that.
 pub fn Referee.follow(edit self, requests: Str, replies: Str) {
+  @rounds += 1
   (asked, answered) = (requests.lines(), replies.lines())
   words = asked[0].split(' ').list()
   match words {

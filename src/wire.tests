@@ -9,8 +9,11 @@ import ./scenes { heard, load, send, with_left }
 
 with scenarios
 
+// Writes that reach one side while the caller's requests of this round are on their way.
+data LateWrites { round: Int, side: Text, lines: List<Text> }
+
 // Has a replica with the `left` lines repair one with the `right` lines.
-fn watch_repair(left: [Text], right: [Text]) -> Referee {
+fn watch_repair(left: [Text], right: [Text], late: LateWrites? = none) -> Referee {
   var referee = Referee(caller: left, server: right)
   with_left(() => {
     main_host().start_service("--listen 127.0.0.1:9001 --data right")
@@ -20,18 +23,29 @@ fn watch_repair(left: [Text], right: [Text]) -> Referee {
 
     listen_at("caller", 9000)
     connect_to("server", 9001)
-    _ = write_bytes("left", "REPAIR\n", 1s)
+    _ = write_bytes("operator", "REPAIR\n", 1s)
     var requests = heard("caller")
     while not referee.has_ended {
+      if late is some(writes) and writes.round == referee.rounds {
+        load(writes.side, writes.lines)
+        edit written = if writes.side == "left" { referee.caller } else { referee.server }
+        written.write(writes.lines)
+      }
+
       replies = send("server", requests)
       referee.follow(requests, replies)
       requests = send("caller", replies)
     }
 
     expect requests == ""
-    expect heard("left") == referee.caller_report()
-    expect_to_hold("left", PlainTable(left + right))
-    expect_to_hold("right", PlainTable(left + right))
+    expect heard("operator") == referee.caller_report()
+
+    // Each has the newest of all that either had at the start, and of its own later writes.
+    began_with = referee.caller.view.lines() + referee.server.view.lines()
+    for side in ["left", "right"] {
+      own: [Text] = if late is some(writes) and writes.side == side { writes.lines } else { [] }
+      expect_to_hold(side, PlainTable(began_with + own))
+    }
   })
 
   referee
@@ -72,6 +86,29 @@ test "a repair goes down to a single position if two keys share one" {
 
   expect referee.compared.size == 1 + 15 * 16
   expect referee.caller.corrected + referee.server.corrected == 1
+}
+
+// The twins make it go through every depth, so it reads both saved and added-up summaries.
+test "each side keeps to its view, at whichever point a write arrives" {
+  set_time_limit(120s)
+  (first, second) = twin_keys
+  common = numbered_rows(20, 1) + ["PUT {first} 1 same", "PUT {second} 1 stale"]
+  left = common + ["PUT k1 2 left", "PUT {second} 2 left", "DEL only_left 1"]
+  right = common + ["PUT k2 2 right", "DEL k3 2", "PUT {first} 2 right", "DEL only_right 1"]
+
+  // These replace records that are yet to be sent or received, and some that both sides have.
+  lines: List<Text> = [
+    "DEL k1 3",
+    "PUT k2 3 late",
+    "PUT k3 2 late",
+    "PUT k4 3 late",
+    "PUT {first} 3 late",
+    "DEL {second} 3",
+    "PUT new 1 late",
+  ]
+  late = LateWrites { round: each(0..20), side: each("left", "right"), lines }
+  referee = watch_repair(left, right, late)
+  expect referee.rounds == 20
 }
 
 // How many keys there are, and the chance that a side has drifted at each.
