@@ -25,6 +25,9 @@ pub type Request =
 pub type Step = split(Range, PartSummaries) | swap(List<Range>, List<Record>) | end
 
 pub fn read_request(edit connection: Connection) -> Request {
+  claim if succeeds and result is :write(batch) { records.have_right_hashes(batch) }
+  claim if succeeds and result is :step(:swap(_, batch)) { records.have_right_hashes(batch) }
+
   line = read_line(edit connection)
   if records.parse(line) is some(record) { return :write([record]) }
 
@@ -51,6 +54,8 @@ fn read_line(edit connection: Connection) -> Text {
 
 // Reads the lines of a listing, given the word that says how many there are.
 fn read_records(edit connection: Connection, count: Str) -> List<Record> {
+  claim if succeeds { records.have_right_hashes(result) }
+
   size = required(count.parse_digits(10))
   if size > records.max_batch_size { fail Malformed {} }
 

@@ -19,6 +19,8 @@ pub const root = Range { start: 0, depth: 0 }
 fn width_at(depth: Depth) -> Int { position_count >> (4 * depth) }
 
 pub fn position_of(key: Str) -> Position {
+  claim result == big_endian(sha256.sha256_of(key)[..8]) / 16
+
   Int((sha256.sha256(key).be64(0) else panic("a hash has 32 bytes")) >> 4)
 }
 

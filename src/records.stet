@@ -23,7 +23,32 @@ pub type Record {
 
 pub Record is store.Row
 
+// Its position and digest are the hashes that README.md defines. This isn't a claim on Record,
+// since the store would then hash each row that it loads.
+pub spec fn Record.has_right_hashes(self) -> Bool {
+  opaque
+  @position == hash_number(@key) / 16 and @digest == hash_number(spelled(@key, @version, @content))
+}
+
+pub spec fn have_right_hashes(batch: [Record]) -> Bool {
+  every record in batch { record.has_right_hashes() }
+}
+
+spec fn hash_number(bytes: [u8]) -> Int { big_endian(sha256.sha256_of(bytes)[..8]) }
+
+// A record's line, as README.md gives it.
+spec fn spelled(key: [u8], version: Int, content: Content) -> [u8] {
+  rest = key + [' '] + signed_decimal(version)
+  match content {
+    :row(value) => "PUT ".bytes + rest + [' '] + value.bytes
+    :deleted => "DEL ".bytes + rest
+  }
+}
+
 pub fn Record.new(key: RecordKey, version: Version, take content: Content) -> Record {
+  claim result.key == key and result.version == version and result.content == old content
+  claim result.has_right_hashes()
+
   digest = sha256.sha256(line_of(key, version, content)).be64(0) else panic("a hash has 32 bytes")
   Record { key, version, content, position: ranges.position_of(key), digest }
 }
@@ -53,9 +78,15 @@ pub proof fn newness_is_a_total_order(a: Record, b: Record, c: Record) {
 }
 
 // The command that writes this record, without a line ending.
-pub fn Record.line(self) -> Text { line_of(@key, @version, @content) }
+pub fn Record.line(self) -> Text {
+  claim result == spelled(@key, @version, @content)
+
+  line_of(@key, @version, @content)
+}
 
 fn line_of(key: Str, version: Version, content: Content) -> Text {
+  claim result == spelled(key, version, content)
+
   match content {
     :row(value) => "PUT {key} {version} {value}"
     :deleted => "DEL {key} {version}"
@@ -64,6 +95,8 @@ fn line_of(key: Str, version: Version, content: Content) -> Text {
 
 // Reads `PUT key version value` or `DEL key version`. The value is the rest of the line.
 pub fn parse(line: Str) -> Record? {
+  claim if result is some(record) { record.has_right_hashes() }
+
   (verb, after_verb) = line.cut(' ')
   (key, after_key) = (try after_verb).cut(' ')
   (version, value) = (try after_key).cut(' ')

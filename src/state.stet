@@ -39,9 +39,10 @@ pub State is saved_state.Stored {
   }
 }
 
-// Each record is in its place, and the saved summaries depend on nothing but the records.
+// Each record is in its place with the right hashes, and the saved summaries depend on nothing but
+// the records.
 spec fn State.is_valid(self) -> Bool {
-  @has_records_in_place() and every range: Range {
+  @has_records_in_place() and @has_right_hashes() and every range: Range {
     if range.depth <= saved_depth { sums_up(@saved_summary(range), @records, range) }
   }
 }
@@ -49,6 +50,12 @@ spec fn State.is_valid(self) -> Bool {
 pub spec fn State.has_records_in_place(self) -> Bool {
   every place: Place {
     if @records.row(place) is some(record) { place == (record.position, record.key) }
+  }
+}
+
+spec fn State.has_right_hashes(self) -> Bool {
+  every place: Place {
+    if @records.row(place) is some(record) { record.has_right_hashes() }
   }
 }
 
@@ -98,7 +105,7 @@ pub fn State.merge(edit self, record: Record) -> Bool {
   }
 
   claim if not result { identical(self, old self) }
-  claim if (old self).is_valid() { @is_valid() }
+  claim if (old self).is_valid() and record.has_right_hashes() { @is_valid() }
 
   // Whatever "newer" means, a version never goes down, and a deletion holds at its own version.
   claim if result and was is some(earlier) {
@@ -138,6 +145,8 @@ spec fn is_adjusted(now: Summary, was: Summary, removed: Record?, added: Record)
 
 // Merges the records in one change. Returns how many were kept, once they're on disk.
 pub fn save(batch: [Record]) -> Size {
+  proved require records.have_right_hashes(batch)
+
   database.change(rules.no_caller(), (state, _) => {
     var kept: Size = 0
     for record in batch {

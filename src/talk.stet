@@ -106,6 +106,8 @@ fn split(edit session: Session, range: Range, theirs: PartSummaries) -> Text {
 // Outgoing records come from the session's view. Incoming ones are merged into the live table,
 // which may have newer records by now.
 fn swap_records(edit session: Session, chosen: [Range], incoming: [Record]) -> Text {
+  proved require records.have_right_hashes(incoming)
+
   outgoing = session.hand_over(chosen, incoming) catch refusal { return "ERR {refusal.name}" }
   session.count_received(incoming.size, corrected: state.save(incoming))
   "OK {protocol.listing(outgoing)}"
