@@ -108,3 +108,34 @@ pub fn parse(line: Str) -> Record? {
 
   Record(try RecordKey.of(key), try Version.of(try version.parse_digits(10)), content)
 }
+
+// So no two records have the same line to send or to hash.
+pub proof fn a_line_reads_back(record: Record) {
+  require record.has_right_hashes()
+  claim parse(record.line()) == some(record)
+
+  digits = decimal(record.version)
+  number_reads_back(record.version, 0)
+  prove not digits.has(' ')
+  prove not record.key.bytes.has(' ')
+  match record.content {
+    :row(value) => {
+      prove record.line()
+        == "PUT".bytes + [' '] + (record.key.bytes + [' '] + (digits + [' '] + value.bytes))
+      cut_join("PUT", ' ', record.key.bytes + [' '] + (digits + [' '] + value.bytes))
+      cut_join(record.key, ' ', digits + [' '] + value.bytes)
+      cut_join(digits, ' ', value)
+    }
+    :deleted => {
+      prove record.line() == "DEL".bytes + [' '] + (record.key.bytes + [' '] + digits)
+      cut_join("DEL", ' ', record.key.bytes + [' '] + digits)
+      cut_join(record.key, ' ', digits)
+      cut_join(digits, ' ', [])
+    }
+  }
+
+  prove parse(record.line()) is some(back)
+    and back.key == record.key
+    and back.version == record.version
+    and back.content == record.content
+}
