@@ -6,6 +6,8 @@ import ./ranges { Position, Range }
 import ./records { Record }
 import ./summaries { Summary }
 
+part proofs/state
+
 // Summaries are saved down to this depth, which has 65,536 ranges. A deeper range has few enough
 // records to add up when it's asked for. Data that's already saved has no deeper summaries.
 const saved_depth = 4
@@ -41,7 +43,7 @@ pub State is saved_state.Stored {
 
 // Each record is in its place with the right hashes, and the saved summaries depend on nothing but
 // the records.
-spec fn State.is_valid(self) -> Bool {
+pub spec fn State.is_valid(self) -> Bool {
   @has_records_in_place() and @has_right_hashes() and every range: Range {
     if range.depth <= saved_depth { sums_up(@saved_summary(range), @records, range) }
   }
@@ -60,18 +62,59 @@ spec fn State.has_right_hashes(self) -> Bool {
 }
 
 spec fn sums_up(summary: Summary, rows: store.Table<Place, Record>, range: Range) -> Bool {
-  count = rows.sum(record => if range.has(record.position) { 1 } else { 0 })
-  total = rows.sum(record => if range.has(record.position) { Int(record.digest) } else { 0 })
-  summary.count == count and summary.checksum == total.floor_mod(1 << 64)
+  summary.count == count_in(rows, range)
+    and summary.checksum == digests_in(rows, range).floor_mod(1 << 64)
+}
+
+spec fn count_in(rows: store.Table<Place, Record>, range: Range) -> Int {
+  rows.sum(record => if range.has(record.position) { 1 } else { 0 })
+}
+
+spec fn digests_in(rows: store.Table<Place, Record>, range: Range) -> Int {
+  rows.sum(record => if range.has(record.position) { Int(record.digest) } else { 0 })
 }
 
 pub proof fn a_new_state_is_valid() { claim State {}.is_valid() }
+
+// At every depth, a summary depends only on the keys, versions and contents in its range.
+pub proof fn the_same_records_give_the_same_summary(a: State, b: State, range: Range) {
+  require a.is_valid() and b.is_valid()
+  require every place: Place {
+    if range.has(place.0) {
+      written(a.records.row(place)) == written(b.records.row(place))
+    }
+  }
+
+  claim a.summary(range) == b.summary(range)
+
+  prove every place: Place {
+    if range.has(place.0) { a.records.row(place)?.digest == b.records.row(place)?.digest }
+  }
+
+  inside = a.records.contents().filter((place, _) => range.has(place.0))
+  sums_over_range(a, range, inside)
+  sums_over_range(b, range, inside)
+}
+
+// What a writer gave, without the hashes that are worked out from it.
+spec fn written(row: Record?) -> (Text, records.Version, records.Content)? {
+  if row is some(record) { (record.key, record.version, record.content) } else { none }
+}
 
 pub fn State.new() -> State { State {} }
 
 pub fn State.get(self, key: Str) -> Record? { @records.get((ranges.position_of(key), key)) }
 
 fn State.walk(self, range: Range) -> store.Iter<Place, Record> {
+  claim not result.has_started and result.plan.is_exact and not result.plan.is_limited
+  claim identical(result.rows_left(), result.plan.rows)
+  claim every place: Place {
+    identical(
+      result.plan.rows.get(place),
+      if range.has(place.0) { @records.row(place) } else { none },
+    )
+  }
+
   @records.all().from(range.start).through(range.end() - 1)
 }
 
@@ -84,10 +127,34 @@ pub fn State.records_in(self, range: Range) -> List<Record> {
 }
 
 pub fn State.summary(self, range: Range) -> Summary {
-  if range.depth <= saved_depth { return @saved_summary(range) }
+  claim if @is_valid() { sums_up(result, @records, range) }
+
+  if range.depth <= saved_depth { @saved_summary(range) } else { @add_up(range) }
+}
+
+fn State.add_up(self, range: Range) -> Summary {
+  claim if @has_records_in_place() { sums_up(result, @records, range) }
 
   var summary = Summary {}
-  for row in @walk(range) { row.read(record => summary.add(record)) }
+  walk = @walk(range)
+  spec inside = walk.rows_left()
+  spec var left = inside
+  for row in walk {
+    invariant every place: Place { identical(left.get(place), _rest.rows_left().get(place)) }
+    invariant summary.count == count_of(inside) - count_of(left)
+    invariant summary.checksum == (digests_of(inside) - digests_of(left)).floor_mod(1 << 64)
+
+    prove identical(left.get(row.key()), some(row.value()))
+    prove digests_of(left.without(row.key())) == digests_of(left) - Int(row.value().digest)
+    prove count_of(left.without(row.key())) == count_of(left) - 1
+    spec left = left.without(row.key())
+
+    row.read(record => summary.add(record))
+  }
+
+  prove every place: Place { left.get(place) is none }
+  prove left.size() == 0
+  proof sums_over_range(self, range, inside)
   summary
 }
 
