@@ -6,7 +6,7 @@ import ./ranges { Position, Range }
 import ./records { Record }
 import ./summaries { Summary }
 
-part proofs/state
+part proofs/merges, proofs/state
 
 // Summaries are saved down to this depth, which has 65,536 ranges. A deeper range has few enough
 // records to add up when it's asked for. Data that's already saved has no deeper summaries.
@@ -210,16 +210,64 @@ spec fn is_adjusted(now: Summary, was: Summary, removed: Record?, added: Record)
     and now.checksum == total.floor_mod(1 << 64)
 }
 
+// Merges each record, and returns how many were kept.
+pub fn State.merge_all(edit self, batch: [Record]) -> Size {
+  claim @is_merge_of(old self, batch)
+  claim if (old self).is_valid() and records.have_right_hashes(batch) { @is_valid() }
+  claim if has_each_key_once(batch) {
+    result == batch.count(record => not (old self).covers(record))
+  }
+
+  var kept: Size = 0
+  for done, record in batch {
+    invariant @is_merge_of(old self, batch[..done])
+    invariant if has_each_key_once(batch) {
+      kept == batch[..done].count(it => not (old self).covers(it))
+    }
+
+    invariant every later in done..batch.size {
+      if has_each_key_once(batch) {
+        identical(@row_for(batch[later]), (old self).row_for(batch[later]))
+      }
+    }
+
+    if @merge(record) { kept += 1 }
+  }
+
+  kept
+}
+
+spec fn State.row_for(self, record: Record) -> Record? {
+  @records.row((record.position, record.key))
+}
+
+pub spec fn State.holds(self, record: Record) -> Bool { @row_for(record) == some(record) }
+
+// It holds this record, or a newer one for its key.
+pub spec fn State.covers(self, record: Record) -> Bool {
+  @row_for(record) is some(held) and not record.is_newer_than(held)
+}
+
+// It has the newest of all that was in `before` or in the batch, and nothing else.
+pub spec fn State.is_merge_of(self, before: State, batch: [Record]) -> Bool {
+  (every record in batch { @covers(record) })
+    and (every record: Record {
+      if before.holds(record) { @covers(record) }
+    })
+    and (every record: Record {
+      if @holds(record) { before.holds(record) or batch.has(record) }
+    })
+}
+
+spec fn has_each_key_once(batch: [Record]) -> Bool {
+  every j in 0..batch.size {
+    every i in 0..j { batch[i].key != batch[j].key }
+  }
+}
+
 // Merges the records in one change. Returns how many were kept, once they're on disk.
 pub fn save(batch: [Record]) -> Size {
   proved require records.have_right_hashes(batch)
 
-  database.change(rules.no_caller(), (state, _) => {
-    var kept: Size = 0
-    for record in batch {
-      if state.merge(record) { kept += 1 }
-    }
-
-    kept
-  })
+  database.change(rules.no_caller(), (state, _) => state.merge_all(batch))
 }
