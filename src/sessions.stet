@@ -6,6 +6,8 @@ import ./records { Record }
 import ./state { State }
 import ./summaries { PartSummaries, Summary }
 
+part proofs/swaps
+
 // This limits a session's memory. A peer that goes depth first needs far fewer.
 const max_open_ranges = 65_536
 
@@ -117,6 +119,17 @@ pub fn Session.hand_over(edit self, chosen: [Range], theirs: [Record]) -> List<R
     every range in chosen { @is_settled(range) }
   }
 
+  claim if succeeds and @view.has_records_in_place() { is_offer(result, @view, chosen, theirs) }
+
+  // Any open ranges that fit a batch can be swapped, and a refusal changes nothing.
+  claim succeeds
+    == ((every range in chosen { (old @open).has(range) })
+      and (every j in 0..chosen.size {
+        every i in 0..j { chosen[i] != chosen[j] }
+      })
+      and chosen.sum(range => @count_in(range)) <= 256)
+  claim if fails { identical(self, old self) }
+
   if not chosen.all(range => @open.has(range)) { fail Refusal.not_open }
   if Set.of(chosen).size < chosen.size { fail Refusal.not_open }
   if chosen.sum(range => @count_in(range)) > records.max_batch_size { fail Refusal.too_many }
@@ -124,20 +137,50 @@ pub fn Session.hand_over(edit self, chosen: [Range], theirs: [Record]) -> List<R
   var outgoing = List<Record>()
   for i, range in chosen {
     invariant every open in @open { (old @open).has(open) and not chosen[..i].has(open) }
+    invariant if @view.has_records_in_place() { is_offer(outgoing, @view, chosen[..i], theirs) }
 
     @open.swap_remove(range)
-    for record in @view.records_in(range) {
-      if is_news(record, theirs) { outgoing.push(record) }
-    }
+    outgoing.append(news_in(@view, range, theirs))
   }
 
   @report.sent += outgoing.size
   outgoing
 }
 
+// These are all of the view's records in the ranges, except those that `theirs` has, or has newer.
+spec fn is_offer(offer: [Record], view: State, chosen: [Range], theirs: [Record]) -> Bool {
+  every record: Record {
+    offer.has(record)
+      == (view.holds(record) and is_in(record, chosen) and not is_known(record, theirs))
+  }
+}
+
+spec fn is_in(record: Record, chosen: [Range]) -> Bool {
+  any range in chosen { range.has(record.position) }
+}
+
+spec fn is_known(record: Record, theirs: [Record]) -> Bool {
+  any other in theirs { other.key == record.key and not record.is_newer_than(other) }
+}
+
 fn Session.count_in(self, range: Range) -> Int { @view.summary(range).count }
 
+fn news_in(view: State, range: Range, theirs: [Record]) -> List<Record> {
+  claim if view.has_records_in_place() {
+    every record: Record {
+      result.has(record)
+        == (view.holds(record) and range.has(record.position) and not is_known(record, theirs))
+    }
+  }
+
+  var found = view.records_in(range)
+  found.retain(record => is_news(record, theirs))
+  found
+}
+
 fn is_news(record: Record, theirs: [Record]) -> Bool {
+  claim result == not is_known(record, theirs)
+
   theirs.all(other => other.key != record.key or record.is_newer_than(other))
 }
 

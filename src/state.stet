@@ -123,6 +123,12 @@ pub fn State.records_in(self, range: Range) -> List<Record> {
     every record in result { range.has(record.position) }
   }
 
+  claim if @has_records_in_place() {
+    every record: Record {
+      result.has(record) == (@holds(record) and range.has(record.position))
+    }
+  }
+
   @walk(range).values()
 }
 
@@ -248,12 +254,17 @@ pub spec fn State.covers(self, record: Record) -> Bool {
   @row_for(record) is some(held) and not record.is_newer_than(held)
 }
 
+// As a table does of any earlier view of itself.
+pub spec fn State.covers_all(self, other: State) -> Bool {
+  every record: Record {
+    if other.holds(record) { @covers(record) }
+  }
+}
+
 // It has the newest of all that was in `before` or in the batch, and nothing else.
 pub spec fn State.is_merge_of(self, before: State, batch: [Record]) -> Bool {
   (every record in batch { @covers(record) })
-    and (every record: Record {
-      if before.holds(record) { @covers(record) }
-    })
+    and @covers_all(before)
     and (every record: Record {
       if @holds(record) { before.holds(record) or batch.has(record) }
     })
