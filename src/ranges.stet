@@ -58,6 +58,13 @@ pub fn Range.parts(self) -> List<Range> {
     every j in 0..i { result[j].end() <= result[i].start }
   }
 
+  claim every part in result { part.depth == @depth + 1 }
+  claim every position: Position {
+    if @has(position) {
+      any part in result { part.has(position) }
+    }
+  }
+
   depth = @depth + 1
   List.filled_by(fanout, digit => Range { start: @start + digit * width_at(depth), depth })
 }

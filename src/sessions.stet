@@ -1,7 +1,7 @@
 // One side of a repair session. Nothing here waits, or reads the live table.
 //
 // A range is *open* from when it's found to differ until it's split into its parts or swapped.
-import ./ranges { Range }
+import ./ranges { Position, Range }
 import ./records { Record }
 import ./state { State }
 import ./summaries { PartSummaries, Summary }
@@ -47,6 +47,13 @@ spec fn Session.is_settled(self, range: Range) -> Bool {
   every open in @open { open.is_apart_from(range) }
 }
 
+pub spec fn Session.is_open(self, range: Range) -> Bool { @open.has(range) }
+
+// The position is in an open range, so the session still has to deal with it.
+spec fn Session.is_pending(self, position: Position) -> Bool {
+  any open in @open { open.has(position) }
+}
+
 // Begins by comparing the whole table with the other side's summary of it.
 pub fn Session.new(take view: Frozen<State>, theirs: Summary) -> Session {
   claim if view.summary(ranges.root) == theirs {
@@ -54,6 +61,12 @@ pub fn Session.new(take view: Frozen<State>, theirs: Summary) -> Session {
   } else {
     result.open.has(ranges.root)
   }
+
+  claim every range: Range {
+    if result.is_open(range) { range == ranges.root }
+  }
+
+  claim identical(result.view, old view)
 
   var session = Session { view }
   session.compare(ranges.root, theirs)
@@ -72,6 +85,7 @@ fn Session.compare(edit self, range: Range, theirs: Summary) {
 
 pub fn Session.part_summaries(self, range: Range) -> PartSummaries {
   require range.can_split()
+  claim every i, part in range.parts() { result[i] == @view.summary(part) }
 
   range.parts().map(part => @view.summary(part))
 }
@@ -84,6 +98,25 @@ pub fn Session.split(edit self, range: Range, theirs: PartSummaries) {
     }
   }
 
+  // A position is only dropped along with a part that matched.
+  claim if succeeds {
+    every position: Position {
+      if (old self).is_pending(position) and not @is_pending(position) {
+        any i, part in range.parts() { part.has(position) and @view.summary(part) == theirs[i] }
+      }
+    }
+  }
+
+  claim if succeeds {
+    every other: Range {
+      range.parts().has(other) or @is_open(other) == ((old self).is_open(other) and other != range)
+    }
+  }
+
+  claim succeeds
+    == ((old self).is_open(range) and range.depth < 15 and old @open.size + 15 <= 65_536)
+  claim if fails { identical(self, old self) }
+
   if not @open.has(range) { fail Refusal.not_open }
   if not range.can_split() { fail Refusal.too_deep }
   if @open.size - 1 + ranges.fanout > max_open_ranges { fail Refusal.too_many }
@@ -95,6 +128,7 @@ pub fn Session.split(edit self, range: Range, theirs: PartSummaries) {
       (open != range and (old @open).has(open)) or parts[..i].has(open)
     }
 
+    invariant every open in old @open { open == range or @open.has(open) }
     invariant every j in 0..i {
       @open.has(parts[j]) == (@view.summary(parts[j]) != theirs[j])
     }
@@ -121,6 +155,12 @@ pub fn Session.hand_over(edit self, chosen: [Range], theirs: [Record]) -> List<R
 
   claim if succeeds and @view.has_records_in_place() { is_offer(result, @view, chosen, theirs) }
 
+  claim if succeeds {
+    every range: Range {
+      @is_open(range) == ((old self).is_open(range) and not chosen.has(range))
+    }
+  }
+
   // Any open ranges that fit a batch can be swapped, and a refusal changes nothing.
   claim succeeds
     == ((every range in chosen { (old @open).has(range) })
@@ -137,6 +177,7 @@ pub fn Session.hand_over(edit self, chosen: [Range], theirs: [Record]) -> List<R
   var outgoing = List<Record>()
   for i, range in chosen {
     invariant every open in @open { (old @open).has(open) and not chosen[..i].has(open) }
+    invariant every open in old @open { chosen[..i].has(open) or @open.has(open) }
     invariant if @view.has_records_in_place() { is_offer(outgoing, @view, chosen[..i], theirs) }
 
     @open.swap_remove(range)
@@ -185,6 +226,8 @@ fn is_news(record: Record, theirs: [Record]) -> Bool {
 }
 
 pub fn Session.count_received(edit self, received: Size, corrected: Size) {
+  claim identical(@open, old @open)
+
   @report.received += received
   @report.corrected += corrected
 }
