@@ -6,9 +6,14 @@ import ./summaries { Summary }
 // A range whose summaries differ, and how many records each side has in it.
 pub data Difference { range: Range, ours: Int, theirs: Int }
 
+pub spec fn lists(found: [Difference], range: Range) -> Bool {
+  any difference in found { difference.range == range }
+}
+
 // Takes each side's summaries of the ranges, in the same order.
 pub fn among(compared: [Range], ours: [Summary], theirs: [Summary]) -> List<Difference> {
   require ours.size == compared.size and theirs.size == compared.size
+  claim every i, range in compared { ours[i] == theirs[i] or lists(result, range) }
 
   var found = List<Difference>()
   for i, range in compared {
@@ -34,8 +39,16 @@ fn Difference.weight(self) -> Int { max(1, max(@ours, @theirs)) }
 
 // Groups the ranges so that neither side has more than a batch of records in a group.
 pub fn batches(found: [Difference]) -> List<List<Range>> {
+  claim every difference in found {
+    any group in result { group.has(difference.range) }
+  }
+
   var groups = List<List<Range>>(), room = 0
-  for difference in found {
+  for done, difference in found {
+    invariant every earlier in found[..done] {
+      any group in groups { group.has(earlier.range) }
+    }
+
     if difference.weight() > room {
       groups.push([])
       room = max_batch_size

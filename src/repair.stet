@@ -35,6 +35,11 @@ pub fn run(peer: settings.Peer) -> Text {
 }
 
 fn converse(edit connection: Connection) -> Text {
+  // Whatever the peer answers, a repair that reports has left no range open.
+  claim before Session.report_text(finished) {
+    every range: Range { not finished.is_open(range) }
+  }
+
   view = database.state()
   ours = view.summary(ranges.root)
   connection.send("BEGIN {ours.text()}\n")
@@ -49,17 +54,55 @@ fn converse(edit connection: Connection) -> Text {
 
 // Swaps the differences that are narrow enough, and splits the others, depth first.
 fn descend(edit connection: Connection, edit session: Session, found: [Difference]) {
-  for chosen in differences.batches(found.filter(it => it.is_ready_to_swap())) {
+  claim if succeeds {
+    every range: Range {
+      if session.is_open(range) {
+        (old session).is_open(range) and not differences.lists(found, range)
+      }
+    }
+  }
+
+  groups = differences.batches(found.filter(it => it.is_ready_to_swap()))
+  for done, chosen in groups {
+    invariant every range: Range {
+      if session.is_open(range) {
+        (old session).is_open(range) and every group in groups[..done] { not group.has(range) }
+      }
+    }
+
     swap_records(edit connection, edit session, chosen)
   }
 
   wide = found.filter(it => not it.is_ready_to_swap()).map(it => it.range)
+  prove every difference in found {
+    if difference.is_ready_to_swap() { not session.is_open(difference.range) }
+  }
+
+  prove every difference in found { difference.is_ready_to_swap() or wide.has(difference.range) }
+  proof rounds_leave_nothing_out(wide)
+
   for round in wide.chunks(splits_per_round) {
+    invariant every range: Range {
+      if session.is_open(range) {
+        (old session).is_open(range)
+          and (not differences.lists(found, range)
+            or any later in _rest.remaining() { later.has(range) })
+      }
+    }
+
     narrower = split_all(edit connection, edit session, round)
 
     // allow(may-not-terminate): Each call is one level deeper, and the tree has 15 below its root.
     descend(edit connection, edit session, narrower)
   }
+}
+
+proof fn rounds_leave_nothing_out(wide: List<Range>) {
+  claim every range in wide {
+    any round in wide.chunks(splits_per_round).remaining() { round.has(range) }
+  }
+
+  prove wide.chunks(splits_per_round).remaining().flat_map(round => round) == wide
 }
 
 // Returns the parts of these ranges that differ.
@@ -68,6 +111,14 @@ fn split_all(
   edit session: Session,
   wide: [Range],
 ) -> List<Difference> {
+  claim if succeeds {
+    every range: Range {
+      if session.is_open(range) {
+        ((old session).is_open(range) and not wide.has(range)) or differences.lists(result, range)
+      }
+    }
+  }
+
   ours = wide.map(range => session.part_summaries(range))
   var requests = ""
   for i, range in wide {
@@ -78,6 +129,13 @@ fn split_all(
 
   var found = List<Difference>()
   for i, range in wide {
+    invariant identical(session.view, (old session).view)
+    invariant every open: Range {
+      if session.is_open(open) {
+        ((old session).is_open(open) and not wide[..i].has(open)) or differences.lists(found, open)
+      }
+    }
+
     theirs = protocol.read_split_reply(edit connection)
     session.split(range, theirs)
     found.append(differences.among(range.parts(), ours[i], theirs))
@@ -87,6 +145,12 @@ fn split_all(
 }
 
 fn swap_records(edit connection: Connection, edit session: Session, chosen: [Range]) {
+  claim if succeeds {
+    every range: Range {
+      session.is_open(range) == ((old session).is_open(range) and not chosen.has(range))
+    }
+  }
+
   outgoing = session.hand_over(chosen, theirs: [])
   connection.send("{protocol.swap_request(chosen, outgoing)}\n")
   incoming = protocol.read_swap_reply(edit connection, chosen)

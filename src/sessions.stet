@@ -26,7 +26,7 @@ pub data Report {
 }
 
 pub type Session {
-  view: Frozen<State>,
+  pub readonly view: Frozen<State>,
   open: Set<Range> = Set(),
   pub readonly report: Report = Report {},
 }
@@ -105,6 +105,10 @@ pub fn Session.split(edit self, range: Range, theirs: PartSummaries) {
         any i, part in range.parts() { part.has(position) and @view.summary(part) == theirs[i] }
       }
     }
+  }
+
+  claim if succeeds {
+    every i, part in range.parts() { @is_open(part) == (@view.summary(part) != theirs[i]) }
   }
 
   claim if succeeds {
