@@ -25,6 +25,20 @@ pub data Report {
   corrected: Int = 0,  // received records that were newer, and were saved
 }
 
+// The counts that are given have gone up by that much, and the others are as they were.
+spec fn Report.adds_ranges(self, was: Report, compared: Int, matched: Int) -> Bool {
+  self == Report { ..was, compared: @compared, matched: @matched }
+    and @compared == was.compared + compared
+    and @matched == was.matched + matched
+}
+
+spec fn Report.adds_records(self, was: Report, sent: Int, received: Int, corrected: Int) -> Bool {
+  self == Report { ..was, sent: @sent, received: @received, corrected: @corrected }
+    and @sent == was.sent + sent
+    and @received == was.received + received
+    and @corrected == was.corrected + corrected
+}
+
 pub type Session {
   pub readonly view: Frozen<State>,
   open: Set<Range> = Set(),
@@ -67,6 +81,8 @@ pub fn Session.new(take view: Frozen<State>, theirs: Summary) -> Session {
   }
 
   claim identical(result.view, old view)
+  claim result.report
+    == Report { compared: 1, matched: if view.summary(ranges.root) == theirs { 1 } else { 0 } }
 
   var session = Session { view }
   session.compare(ranges.root, theirs)
@@ -78,6 +94,11 @@ fn Session.compare(edit self, range: Range, theirs: Summary) {
   claim @open.has(range) == (@view.summary(range) != theirs)
   claim every other: Range { other == range or @open.has(other) == (old @open).has(other) }
   claim identical(@view, old @view)
+  claim @report.adds_ranges(
+    old @report,
+    compared: 1,
+    matched: if @view.summary(range) == theirs { 1 } else { 0 },
+  )
 
   @report.compared += 1
   if @view.summary(range) == theirs { @report.matched += 1 } else { @open.add(range) }
@@ -117,6 +138,14 @@ pub fn Session.split(edit self, range: Range, theirs: PartSummaries) {
     }
   }
 
+  claim if succeeds {
+    @report.adds_ranges(
+      old @report,
+      compared: 16,
+      matched: range_list(0, 16).count(i => @view.summary(range.parts()[i]) == theirs[i]),
+    )
+  }
+
   claim succeeds
     == ((old self).is_open(range) and range.depth < 15 and old @open.size + 15 <= 65_536)
   claim if fails { identical(self, old self) }
@@ -136,6 +165,12 @@ pub fn Session.split(edit self, range: Range, theirs: PartSummaries) {
     invariant every j in 0..i {
       @open.has(parts[j]) == (@view.summary(parts[j]) != theirs[j])
     }
+
+    invariant @report.adds_ranges(
+      old @report,
+      compared: i,
+      matched: range_list(0, i).count(j => @view.summary(parts[j]) == theirs[j]),
+    )
 
     @compare(part, theirs[i])
   }
@@ -163,6 +198,10 @@ pub fn Session.hand_over(edit self, chosen: [Range], theirs: [Record]) -> List<R
     every range: Range {
       @is_open(range) == ((old self).is_open(range) and not chosen.has(range))
     }
+  }
+
+  claim if succeeds {
+    @report.adds_records(old @report, sent: result.size, received: 0, corrected: 0)
   }
 
   // Any open ranges that fit a batch can be swapped, and a refusal changes nothing.
@@ -231,6 +270,7 @@ fn is_news(record: Record, theirs: [Record]) -> Bool {
 
 pub fn Session.count_received(edit self, received: Size, corrected: Size) {
   claim identical(@open, old @open)
+  claim @report.adds_records(old @report, sent: 0, received: received, corrected: corrected)
 
   @report.received += received
   @report.corrected += corrected
