@@ -6,3 +6,4 @@ limits src/main.stet
   may read $BACKUP_SENT
   may edit $--data, data
   may connect to $--peer
+  nobody may use saved_state.Tx.skip_proof

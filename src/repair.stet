@@ -3,6 +3,7 @@ import error
 import net
 import settings
 import server/listener { Connection }
+import server/saved_state
 import ./differences { Difference }
 import ./protocol
 import ./ranges { Range }
@@ -38,6 +39,22 @@ fn converse(edit connection: Connection) -> Text {
   // Whatever the peer answers, a repair that reports has left no range open.
   claim before Session.report_text(finished) {
     every range: Range { not finished.is_open(range) }
+  }
+
+  // It reads the live table once, so all that it says comes from one view.
+  claim saved_state.Database.state.calls.size <= 1
+
+  // It only lists records that the session has just handed over.
+  claim before protocol.swap_request(named, listed) {
+    last Session.hand_over(_, chosen, _) returned outgoing
+      and chosen == named
+      and outgoing == listed
+  }
+
+  // What it counts as received has been saved.
+  claim before Session.count_received(_, received, corrected) {
+    (last protocol.read_swap_reply returned incoming and received == incoming.size)
+      and (last state.save(batch) returned kept and corrected == kept and received == batch.size)
   }
 
   view = database.state()

@@ -4,6 +4,7 @@ import net
 import settings
 import tasks
 import server/listener { Connection }
+import server/saved_state
 import server/slots
 import ./protocol { Request }
 import ./ranges { Range }
@@ -82,6 +83,19 @@ fn call_peer(peer: settings.Peer?) -> Text {
 
 // Replies to BEGIN and to the steps after it, and returns the reply to END.
 fn serve_session(edit connection: Connection, theirs: Summary) -> Text {
+  // It reads the live table once, so all that it says comes from one view.
+  claim saved_state.Database.state.calls.size <= 1
+
+  // It only lists records that the session has just handed over.
+  claim before protocol.listing(listed) {
+    last Session.hand_over returned outgoing and outgoing == listed
+  }
+
+  // What it counts as received has been saved.
+  claim before Session.count_received(_, received, corrected) {
+    last state.save(batch) returned kept and corrected == kept and received == batch.size
+  }
+
   view = database.state()
   connection.send("OK {view.summary(ranges.root).text()}\n")
 
