@@ -201,3 +201,17 @@ test "a repair waits 30 s for its peer, and counts as a session meanwhile" {
     expect send("late", "BEGIN 0:0000000000000000") == "OK 0:0000000000000000"
   })
 }
+
+test "a repair is cut off after half an hour, though its peer keeps talking" {
+  with_left(() => {
+    _ = start_repair()
+    expect answer("OK 100:0000000000000001") == "SWAP 0 *"
+    _ = write_bytes("peer", "OK 100\n", 1s)
+    for i in 0..71 { _ = write_bytes("peer", "PUT k{i} 1 v\n", 25s) }
+    expect heard("left") == ""
+
+    _ = write_bytes("peer", "PUT last 1 v\n", 25s)
+    expect heard("left") == "ERR peer_failed"
+    expect send("reader", "SUM *") == "OK 0:0000000000000000"
+  })
+}

@@ -129,3 +129,11 @@ test "a swap may take minutes to arrive" {
     expect send("peer", "END").ends_with("received=3 corrected=3")
   })
 }
+
+test "a connection is closed after a minute of silence, in a session or not" {
+  with_server(() => {
+    expect send("peer", each(begin_empty, "SUM *")) == "OK 0:0000000000000000"
+    expect not write_bytes("peer", "", 58s).is_closed()
+    expect write_bytes("peer", "", 3s).is_closed()
+  })
+}
