@@ -44,11 +44,7 @@ pub fn batches(found: [Difference]) -> List<List<Range>> {
   }
 
   var groups = List<List<Range>>(), room = 0
-  for done, difference in found {
-    invariant every earlier in found[..done] {
-      any group in groups { group.has(earlier.range) }
-    }
-
+  for difference in found {
     if difference.weight() > room {
       groups.push([])
       room = max_batch_size

@@ -71,6 +71,7 @@ fn converse(edit connection: Connection) -> Text {
 
 // Swaps the differences that are narrow enough, and splits the others, depth first.
 fn descend(edit connection: Connection, edit session: Session, found: [Difference]) {
+  // It closes each of them, and whatever it opens on the way.
   claim if succeeds {
     every range: Range {
       if session.is_open(range) {
@@ -91,10 +92,6 @@ fn descend(edit connection: Connection, edit session: Session, found: [Differenc
   }
 
   wide = found.filter(it => not it.is_ready_to_swap()).map(it => it.range)
-  prove every difference in found {
-    if difference.is_ready_to_swap() { not session.is_open(difference.range) }
-  }
-
   prove every difference in found { difference.is_ready_to_swap() or wide.has(difference.range) }
   proof rounds_leave_nothing_out(wide)
 
@@ -118,8 +115,6 @@ proof fn rounds_leave_nothing_out(wide: List<Range>) {
   claim every range in wide {
     any round in wide.chunks(splits_per_round).remaining() { round.has(range) }
   }
-
-  prove wide.chunks(splits_per_round).remaining().flat_map(round => round) == wide
 }
 
 // Returns the parts of these ranges that differ.

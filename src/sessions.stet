@@ -128,6 +128,7 @@ pub fn Session.split(edit self, range: Range, theirs: PartSummaries) {
     }
   }
 
+  // The parts that differ take its place, and no other range opens or closes.
   claim if succeeds {
     every i, part in range.parts() { @is_open(part) == (@view.summary(part) != theirs[i]) }
   }
@@ -146,6 +147,7 @@ pub fn Session.split(edit self, range: Range, theirs: PartSummaries) {
     )
   }
 
+  // Any open range can be split, within README.md's limits, and a refusal changes nothing.
   claim succeeds
     == ((old self).is_open(range) and range.depth < 15 and old @open.size + 15 <= 65_536)
   claim if fails { identical(self, old self) }
@@ -192,6 +194,7 @@ pub fn Session.hand_over(edit self, chosen: [Range], theirs: [Record]) -> List<R
     every range in chosen { @is_settled(range) }
   }
 
+  // Nothing that the other side needs is held back.
   claim if succeeds and @view.has_records_in_place() { is_offer(result, @view, chosen, theirs) }
 
   claim if succeeds {

@@ -87,10 +87,6 @@ pub proof fn the_same_records_give_the_same_summary(a: State, b: State, range: R
 
   claim a.summary(range) == b.summary(range)
 
-  prove every place: Place {
-    if range.has(place.0) { a.records.row(place)?.digest == b.records.row(place)?.digest }
-  }
-
   inside = a.records.contents().filter((place, _) => range.has(place.0))
   sums_over_range(a, range, inside)
   sums_over_range(b, range, inside)
@@ -144,7 +140,7 @@ fn State.add_up(self, range: Range) -> Summary {
   var summary = Summary {}
   walk = @walk(range)
   spec inside = walk.rows_left()
-  spec var left = inside
+  spec var left = inside  // the rows that are still to be added
   for row in walk {
     invariant every place: Place { identical(left.get(place), _rest.rows_left().get(place)) }
     invariant summary.count == count_of(inside) - count_of(left)
@@ -220,6 +216,8 @@ spec fn is_adjusted(now: Summary, was: Summary, removed: Record?, added: Record)
 pub fn State.merge_all(edit self, batch: [Record]) -> Size {
   claim @is_merge_of(old self, batch)
   claim if (old self).is_valid() and records.have_right_hashes(batch) { @is_valid() }
+
+  // If a key comes twice, the count also depends on their order.
   claim if has_each_key_once(batch) {
     result == batch.count(record => not (old self).covers(record))
   }

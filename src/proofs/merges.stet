@@ -22,14 +22,6 @@ pub proof fn the_order_of_arrival_makes_no_difference(
   require every record in to_b { to_a.has(record) }
   claim a.summary(range) == b.summary(range)
 
-  prove every record: Record {
-    if a.holds(record) { b.covers(record) }
-  }
-
-  prove every record: Record {
-    if b.holds(record) { a.covers(record) }
-  }
-
   tables_that_cover_each_other_match(a, b, range)
 }
 
@@ -44,22 +36,6 @@ pub proof fn tables_that_cover_each_other_match(a: State, b: State, range: Range
   }
 
   claim a.summary(range) == b.summary(range)
-
-  prove every place: Place {
-    if range.has(place.0) {
-      written(a.records.row(place)) == written(b.records.row(place))
-    }
-  } by {
-    if a.records.row(place) is some(record) {
-      prove a.holds(record)
-      prove b.covers(record)
-    }
-
-    if b.records.row(place) is some(record) {
-      prove b.holds(record)
-      prove a.covers(record)
-    }
-  }
 
   the_same_records_give_the_same_summary(a, b, range)
 }

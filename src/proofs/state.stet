@@ -28,11 +28,6 @@ proof fn totals_agree(
   decreases a.size() + b.size()
 
   if (a.entry_list() + b.entry_list()).first() is some(entry) {
-    prove a.has(entry.key) or b.has(entry.key)
-    prove total_of(a.without(entry.key), in_a)
-      == total_of(a, in_a) - amount_in(a.get(entry.key), in_a)
-    prove total_of(b.without(entry.key), in_b)
-      == total_of(b, in_b) - amount_in(b.get(entry.key), in_b)
     totals_agree(a.without(entry.key), b.without(entry.key), in_a, in_b)
   }
 }
