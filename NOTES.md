@@ -18,6 +18,7 @@
 ## Other rules
 - A write that arrives during a session reaches the other copy in the next repair.
 - Each swap is saved as it arrives. A repair that breaks off keeps its corrections, and the next one does the rest.
+- A swap with a record from outside its ranges saves nothing. The server answers `ERR malformed`, and a REPAIR whose peer sent one fails with `ERR peer_failed`.
 - A repair runs only when someone asks for it.
 - A session is cut off after 30 minutes. A REPAIR counts as a session on both sides.
 - A connection is closed if it's silent for 60 s. REPAIR gives up on a peer that's silent for 30 s.

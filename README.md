@@ -59,14 +59,21 @@ A **report** counts the ranges that were `compared`, that `matched` and that are
 | `not_saved`, `unsure` | The write wasn't saved, or may have been. It's safe to repeat. The connection is closed |
 
 ## What's proved
-The proofs take the store library on trust.
-- No change removes a saved record, or replaces it by one that isn't newer. A version never goes down, and a deleted row only comes back with a higher one. Of any different records for a key, exactly one is the newest.
-- For a range of up to four digits, the saved summary is always the count of its records and the sum of their hashes, so their order of arrival can't matter. Deeper ranges are added up on request. That, and the hashing itself, are only tested.
-- Once a range has matched, a session never hands over a record from it, and a session's view never changes. The server and the caller share this code. That they send just what it hands over is only tested.
+The proofs take the store and SHA-256 libraries on trust. Those about a table or a view are for one that this program built up from empty. Nothing checks the hashes or summaries in a data folder as it's loaded.
 
-The rest is tested. That includes the protocol, the report, that both copies are equal after a repair, and that confirmed writes and repairs survive crashes and power failures.
+| Rule | Proved | Only tested |
+|-|-|-|
+| The same records give the same checksums | Each saved record's position and digest are the hashes defined above. At every depth, a range's summary is the count of its records and the sum of their digests. So the same writes give the same summaries, in any order and any batches. | How ranges and summaries are written and read as text. |
+| Newer is never replaced by older | No change removes a saved record, or replaces it by one that isn't newer. That's also checked at each write. A version never goes down, and a deleted row only comes back with a higher one. Of any different records for a key, exactly one is the newest. | Which of two values wins a tie. |
+| Nothing is sent from a range that matched | Once a range has matched, a session never hands over a record from it. A swap's request and its reply list just what the session has handed over. | That nothing else is put on the wire, and that a record from outside the swapped ranges is refused, on both sides. |
+| A session's view is steady | Each side reads the live table once in a session, and a session's view never changes. | That it's read as the session begins, and that the summaries on the wire are the view's. |
+| Both copies end up with the newest | A session accepts any split or swap of open ranges that's within the limits, and only gives up a range that matched, was split or was swapped. It hands over every record there, except those that the other side has shown it has, or has newer. A record's line reads back as that record. Once each side has merged what the other handed over, both have the newest of both views in those ranges, or a later write. A REPAIR that reports has left no range open. | That these steps add up to a whole repair over a connection: the framing of the lines, that each side saves the records that it read, and that a repair with a healthy peer finishes. |
+| A confirmed write is never lost | Merging a batch leaves each of its records in the table, or a newer one. | That the reply waits for the disk, and that writes and corrections survive crashes and power failures. |
+| The report is true | Each step adds just the ranges that it compared and matched, or the records that it handed over. The counts that are added to `received` and `corrected` are a saved batch's size and its save's result. A merge counts the records that were newer, if no key comes twice. | That every swap is counted once, that a save returns its merge's count, the report's wording, and `peer_corrected`. |
+
+The limits on sessions and on silence are only tested. In src/wire.tests, a referee checks every line of real repairs, and both reports, against plain copies of the tables. Those have up to 1,000 keys, go down to the last digit, and take writes on either side at each round.
 
 Two different ranges can have the same checksum by chance, about once in 2^64 comparisons. A hostile writer could arrange that, and the difference would then be missed.
 
 ## Where things are
-In src/, `records`, `ranges` and `summaries` are the values, and `state` is the saved table. `sessions` has one side of a session, and `differences` chooses where to descend. `protocol` reads and words the lines, `talk` serves a connection, and `repair` calls the peer. test/run.stet repairs two built replicas.
+In src/, `records`, `ranges` and `summaries` are the values, and `state` is the saved table. `sessions` has one side of a session, and `differences` chooses where to descend. `protocol` reads and words the lines, `talk` serves a connection, and `repair` calls the peer. src/proofs/ has what follows from their claims, and its lemmas. test/run.stet repairs two built replicas.
