@@ -41,7 +41,7 @@ fn converse(edit connection: Connection) -> Text {
     every range: Range { not finished.is_open(range) }
   }
 
-  // It reads the live table once, so all that it says comes from one view.
+  // It never takes a second view of the table.
   claim saved_state.Database.state.calls.size <= 1
 
   // It only lists records that the session has just handed over.

@@ -83,7 +83,7 @@ fn call_peer(peer: settings.Peer?) -> Text {
 
 // Replies to BEGIN and to the steps after it, and returns the reply to END.
 fn serve_session(edit connection: Connection, theirs: Summary) -> Text {
-  // It reads the live table once, so all that it says comes from one view.
+  // It never takes a second view of the table.
   claim saved_state.Database.state.calls.size <= 1
 
   // It only lists records that the session has just handed over.
