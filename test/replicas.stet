@@ -4,7 +4,8 @@ import exec
 import net
 import server/listener
 
-pub fn start(port: net.Port, peer_port: net.Port) -> exec.Child {
+// `memory` is its limit, as STET_MEMORY takes it.
+pub fn start(port: net.Port, peer_port: net.Port, memory: Setting? = none) -> exec.Child {
   program = Env.get("PROGRAM") else panic("PROGRAM isn't set")
   command = exec.any_program(program, [
     "--listen",
@@ -14,7 +15,12 @@ pub fn start(port: net.Port, peer_port: net.Port) -> exec.Child {
     "--data",
     "data-{port}",
   ])
-  :started(server) = exec.start(command, exec.Start { output: :pipe, error: :inherit })
+  var settings = List<exec.EnvVar>()
+  if memory is some(limit) {
+    settings.push(exec.EnvVar { name: "STET_MEMORY", value: limit })
+  }
+
+  :started(server) = exec.start(command, exec.Start { output: :pipe, error: :inherit, settings })
     else panic("the replica didn't start")
   if Exec.stream(server, :output)?.next() is none { panic("the replica didn't start") }
   server
