@@ -1,6 +1,7 @@
 // Starts built replicas and calls them, for the scripts in this folder. The program's path is in
 // PROGRAM.
 import exec
+import io
 import net
 import server/listener
 
@@ -26,8 +27,10 @@ pub fn start(port: net.Port, peer_port: net.Port, memory: Setting? = none) -> ex
   server
 }
 
-pub fn stop(take server: exec.Child) {
+// Stops the replica that's at this port, and removes its data.
+pub fn discard(take server: exec.Child, port: net.Port) {
   if exec.stop(server, :term, 10s) is not :exited(0) { panic("a replica didn't stop cleanly") }
+  io.remove_tree("data-{port}")
 }
 
 pub fn ask(port: net.Port, request: Str) -> Text {

@@ -13,8 +13,8 @@ fn main() {
   left_server = replicas.start(port, peer_port: port + 1)
   right_server = replicas.start(port + 1, peer_port: port)
   check_repairs(left: port, right: port + 1, rows: rows)
-  replicas.stop(left_server)
-  replicas.stop(right_server)
+  replicas.discard(left_server, port)
+  replicas.discard(right_server, port + 1)
 }
 
 fn check_repairs(left: net.Port, right: net.Port, rows: Int) {
