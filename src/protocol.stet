@@ -7,6 +7,9 @@ import ./summaries { PartSummaries, Summary }
 // The longest line is a PUT, whose verb, version and spaces take under 32 bytes.
 pub const max_line_size = records.max_key_size + records.max_value_size + 32
 
+// Short records are sent together until they have this many bytes.
+const piece_size = 65_536
+
 // The other side sent something that isn't part of the protocol.
 pub data Malformed {}
 
@@ -80,17 +83,32 @@ fn parse_parts(words: [Str]) -> PartSummaries {
 
 fn required<T>(take parsed: T?) -> T { parsed else fail Malformed {} }
 
-// The number of records, and then a line for each.
-pub fn listing(batch: [Record]) -> Text { "{batch.size}{following_lines(batch)}" }
+pub fn send_listing(edit connection: Connection, batch: [Record]) {
+  send_with_records(edit connection, "OK {batch.size}", batch)
+}
 
-fn following_lines(batch: [Record]) -> Text { batch.map(record => "\n{record.line()}").join("") }
+// A batch can have 17 MB of text, so it's sent in pieces and never built whole.
+fn send_with_records(edit connection: Connection, first_line: Str, batch: [Record]) {
+  var piece = "{first_line}\n"
+  for record in batch {
+    if piece.size >= piece_size {
+      connection.send(piece)
+      piece.clear()
+    }
+
+    piece.add("{record.line()}\n")
+  }
+
+  connection.send(piece)
+}
 
 pub fn parts_text(parts: PartSummaries) -> Text { parts.map(part => part.text()).join(" ") }
 
 // ## The calling side
 
-pub fn swap_request(chosen: [Range], batch: [Record]) -> Text {
-  "SWAP {batch.size} {chosen.map(range => range.text()).join(" ")}{following_lines(batch)}"
+pub fn send_swap(edit connection: Connection, chosen: [Range], batch: [Record]) {
+  names = chosen.map(range => range.text()).join(" ")
+  send_with_records(edit connection, "SWAP {batch.size} {names}", batch)
 }
 
 // Returns what follows the reply's OK.

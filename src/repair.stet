@@ -45,7 +45,7 @@ fn converse(edit connection: Connection) -> Text {
   claim saved_state.Database.state.calls.size <= 1
 
   // It only lists records that the session has just handed over.
-  claim before protocol.swap_request(named, listed) {
+  claim before protocol.send_swap(_, named, listed) {
     last Session.hand_over(_, chosen, _) returned outgoing
       and chosen == named
       and outgoing == listed
@@ -163,8 +163,8 @@ fn swap_records(edit connection: Connection, edit session: Session, chosen: [Ran
     }
   }
 
-  outgoing = session.hand_over(chosen, theirs: [])
-  connection.send("{protocol.swap_request(chosen, outgoing)}\n")
+  // The outgoing records have no name, so that they're freed before the incoming ones arrive.
+  protocol.send_swap(edit connection, chosen, session.hand_over(chosen, theirs: []))
   incoming = protocol.read_swap_reply(edit connection, chosen)
   session.count_received(incoming.size, corrected: state.save(incoming))
 }

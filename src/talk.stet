@@ -66,7 +66,7 @@ fn next_request(edit connection: Connection) -> Request {
 
 fn look_up(key: Str) -> Text {
   record = database.state().get(key) else return "OK 0"
-  "OK {protocol.listing([record])}"
+  "OK 1\n{record.line()}"
 }
 
 fn limit_session<E>(run: fn() -> Text fails E) -> Text fails E {
@@ -87,7 +87,7 @@ fn serve_session(edit connection: Connection, theirs: Summary) -> Text {
   claim saved_state.Database.state.calls.size <= 1
 
   // It only lists records that the session has just handed over.
-  claim before protocol.listing(listed) {
+  claim before protocol.send_listing(_, listed) {
     last Session.hand_over returned outgoing and outgoing == listed
   }
 
@@ -101,14 +101,13 @@ fn serve_session(edit connection: Connection, theirs: Summary) -> Text {
 
   var session = Session(view, theirs)
   loop {
-    reply = match next_request(edit connection) {
-      :step(:split(range, parts)) => split(edit session, range, parts)
-      :step(:swap(chosen, incoming)) => swap_records(edit session, chosen, incoming)
+    match next_request(edit connection) {
+      :step(:split(range, parts)) => connection.send("{split(edit session, range, parts)}\n")
+      :step(:swap(chosen, incoming)) =>
+        swap_records(edit connection, edit session, chosen, incoming)
       :step(:end) => return "OK {session.report_text()}"
-      else => "ERR in_session"
+      else => connection.send("ERR in_session\n")
     }
-
-    connection.send("{reply}\n")
   }
 }
 
@@ -119,12 +118,21 @@ fn split(edit session: Session, range: Range, theirs: PartSummaries) -> Text {
 
 // Outgoing records come from the session's view. Incoming ones are merged into the live table,
 // which may have newer records by now.
-fn swap_records(edit session: Session, chosen: [Range], incoming: [Record]) -> Text {
+fn swap_records(
+  edit connection: Connection,
+  edit session: Session,
+  chosen: [Range],
+  incoming: [Record],
+) {
   proved require records.have_right_hashes(incoming)
 
-  outgoing = session.hand_over(chosen, incoming) catch refusal { return "ERR {refusal.name}" }
+  outgoing = session.hand_over(chosen, incoming) catch refusal {
+    connection.send("ERR {refusal.name}\n")
+    return
+  }
+
   session.count_received(incoming.size, corrected: state.save(incoming))
-  "OK {protocol.listing(outgoing)}"
+  protocol.send_listing(edit connection, outgoing)
 }
 
 pub fn send_goodbye(socket: net.Conn, reason: listener.EndReason) {
