@@ -52,6 +52,24 @@ test "keys with the same position are kept apart, and summed together at every d
   }
 }
 
+// A data folder's hashes and summaries are trusted as it's loaded. So if this fails, the folders
+// that replicas already have need a migration, or their repairs will miss rows and still report OK.
+test "a table is saved and read as it is in existing data folders" {
+  var saved = State.new()
+  saved.records.put((0xba7816bf8f01cfe, "abc"), record("PUT abc 2 new"))
+  summary = Summary { count: 1, checksum: 0x0976f8accc03bffc }
+  for word in ["*", "b*", "ba*", "ba7*", "ba78*"] { saved.summaries.put(range(word), summary) }
+
+  expect saved.get("abc") == record("PUT abc 2 new")
+  for depth in 0..=ranges.max_depth {
+    expect saved.summary(ranges.around(0xba7816bf8f01cfe, depth)) == summary
+  }
+
+  written_now = state_of(["PUT abc 2 new"])
+  expect written_now.records.all().to_list() == saved.records.all().to_list()
+  expect written_now.summaries.all().to_list() == saved.summaries.all().to_list()
+}
+
 test "rows that trade values have a different checksum" {
   first = state_of(["PUT a 1 x", "PUT b 1 y"])
   second = state_of(["PUT a 1 y", "PUT b 1 x"])
