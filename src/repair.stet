@@ -163,8 +163,8 @@ fn swap_records(edit connection: Connection, edit session: Session, chosen: [Ran
     }
   }
 
-  // The outgoing records have no name, so that they're freed before the incoming ones arrive.
-  protocol.send_swap(edit connection, chosen, session.hand_over(chosen, theirs: []))
+  outgoing = session.hand_over(chosen, theirs: [])
+  protocol.send_swap(edit connection, chosen, outgoing)
   incoming = protocol.read_swap_reply(edit connection, chosen)
   session.count_received(incoming.size, corrected: state.save(incoming))
 }
