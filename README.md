@@ -67,7 +67,7 @@ The proofs take the store and SHA-256 libraries on trust. Those about a table or
 | Newer is never replaced by older | No change removes a saved record, or replaces it by one that isn't newer. That's also checked at each write. A version never goes down, and a deleted row only comes back with a higher one. Of any different records for a key, exactly one is the newest. | Which of two values wins a tie. |
 | Nothing is sent from a range that matched | Once a range has matched, a session never hands over a record from it. A swap's request and its reply list just what the session has handed over. | That nothing else is put on the wire, and that a record from outside the swapped ranges is refused, on both sides. |
 | A session's view is steady | Each side takes at most one view of the table in a session, and a session's view never changes. | That it's taken as the session begins, and that the summaries on the wire are the view's. |
-| Both copies end up with the newest | A session accepts any split or swap of open ranges that's within the limits, and only gives up a range that matched, was split or was swapped. It hands over every record there, except those that the other side has shown it has, or has newer. A record's line reads back as that record. Once each side has merged what the other handed over, both have the newest of both views in those ranges, or a later write. A REPAIR that reports has left no range open. | That these steps add up to a whole repair over a connection: the framing of the lines, that each side saves the records that it read, and that a repair with a healthy peer finishes. |
+| Both copies end up with the newest | Each side compares with the summaries that it read from the other, and a swap saves no records but those it read. A session accepts any split or swap of open ranges that's within the limits, and only gives up a range that matched, was split or was swapped. It hands over every record there, except those that the other side has shown it has, or has newer. A record's line reads back as that record. Once each side has merged what the other handed over, both have the newest of both views in those ranges, or a later write. A REPAIR that reports has left no range open. | That these steps add up to a whole repair over a connection: the framing of the lines, that no swap's save is skipped, and that a repair with a healthy peer finishes. |
 | A confirmed write is never lost | Merging a batch leaves each of its records in the table, or a newer one. | That the reply waits for the disk, and that writes and corrections survive crashes and power failures. |
 | The report is true | Each step adds just the ranges that it compared and matched, or the records that it handed over. The counts that are added to `received` and `corrected` are a saved batch's size and its save's result. A merge counts the records that were newer, if no key comes twice. | That every swap is counted once, that a save returns its merge's count, the report's wording, and `peer_corrected`. |
 

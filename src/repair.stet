@@ -44,6 +44,19 @@ fn converse(edit connection: Connection) -> Text {
   // It never takes a second view of the table.
   claim saved_state.Database.state.calls.size <= 1
 
+  // It compares with the summaries that the peer sent, and saves the records that the peer sent.
+  claim before Session.new(_, compared) {
+    last protocol.read_begin_reply returned sent and compared == sent
+  }
+
+  claim before Session.split(_, _, compared) {
+    last protocol.read_split_reply returned sent and compared == sent
+  }
+
+  claim before state.save(batch) {
+    last protocol.read_swap_reply returned sent and batch == sent
+  }
+
   // It only lists records that the session has just handed over.
   claim before protocol.send_swap(_, named, listed) {
     last Session.hand_over(_, chosen, _) returned outgoing

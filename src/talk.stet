@@ -86,6 +86,16 @@ fn serve_session(edit connection: Connection, theirs: Summary) -> Text {
   // It never takes a second view of the table.
   claim saved_state.Database.state.calls.size <= 1
 
+  // It compares with the summaries that the peer sent, and saves the records that the peer sent.
+  claim before Session.new(_, compared) { compared == theirs }
+  claim before Session.split(_, named, compared) {
+    last next_request returned request and request == :step(:split(named, compared))
+  }
+
+  claim before state.save(batch) {
+    last next_request returned request and request is :step(:swap(_, sent)) and batch == sent
+  }
+
   // It only lists records that the session has just handed over.
   claim before protocol.send_listing(_, listed) {
     last Session.hand_over returned outgoing and outgoing == listed
