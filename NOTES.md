@@ -2,9 +2,13 @@
 
 ## Open questions
 - **Is a key range a range of keys in alphabetical order?** Here it's a range of the keys' hashes, as in Dynamo and Cassandra, so the tree is balanced whatever the keys look like. You can't repair just the keys from `a` to `f`.
-- **What makes a record newer?** The writer gives each one a version, and the higher version is newer. Replicas have to settle a tie alike, so a deletion then beats a row, and of two rows the value that sorts later by bytes wins. A version that's far too high, as from a bad clock, holds its key until a higher one is written.
+- **What makes a record newer?** The writer gives each one a version, and the higher version is newer. Replicas have to settle a tie alike, so a deletion then beats a row, and of two rows the value that sorts later by bytes wins. A version that's far too high, as from a bad clock, holds its key until a higher one is written. A deletion at 2^63 - 1 holds it for good, on every replica. The alternative is to refuse versions that are far ahead.
 - **When may a deletion marker be dropped?** Never, since a replica that was away for long enough would bring the row back.
-- **Who may call?** The spec names no users, so anyone who can reach the port may read, write and repair.
+- **Who may call?** The spec names no users, so anyone who can reach the port may read, write and repair. Eight callers that keep sessions open hold off every repair.
+- **Do checksums have to stand up to a hostile writer?** The spec asks for simple ones, so they don't. Someone who chooses the values on both sides can find, in seconds, different rows with the same summary. REPAIR then reports a match. A keyed or much wider checksum would stop that, but changes the protocol and the saved data.
+- **Should a replica check its peer?** It doesn't. A `--peer` that has some other table is merged in for good. One that is the replica itself, or that holds back records which it announced, gives a report of OK. The alternative is to name the table and the replica in BEGIN, and to check each swap against its summary.
+- **Should the hashes and summaries be checked at startup?** They aren't, since that means hashing the whole table. The store refuses a damaged file, but a folder from a build that hashes or sums differently would give wrong repairs with no warning.
+- **How little memory, and how many clients, must a replica work with?** A batch is limited to 256 records and not in bytes, so it can have 17 MB. The rules on memory below follow from that. A limit in bytes would ease them all, but changes the protocol.
 
 ## Rules that must always hold
 1. The same records always give the same checksums, whatever order they arrived in.
@@ -21,4 +25,8 @@
 - A swap with a record from outside its ranges saves nothing. The server answers `ERR malformed`, and a REPAIR whose peer sent one fails with `ERR peer_failed`.
 - A repair runs only when someone asks for it.
 - A session is cut off after 30 minutes. A REPAIR counts as a session on both sides.
-- A connection is closed if it's silent for 60 s. REPAIR gives up on a peer that's silent for 30 s.
+- A connection is closed if it's silent for 60 s. REPAIR gives up on a peer that's silent for 30 s, or that it can't reach in 10 s.
+- There's room for one connection for each 34 MB of memory, whether it's idle or not: 7 in 256 MB, and 31 in 1 GB.
+- A replica with 128 MB or more can hand over a table that takes a third of its memory. To take in a full batch it needs about 50 MB to spare, so one with 64 MB can't be filled with the largest rows.
+- A session keeps the records that are replaced during it in memory. So a stale replica that's short of memory may need several repairs.
+- A request that runs out of memory has its connection reset, with no reply. That includes a REPAIR.

@@ -59,7 +59,7 @@ A **report** counts the ranges that were `compared`, that `matched` and that are
 | `not_saved`, `unsure` | The write wasn't saved, or may have been. It's safe to repeat. The connection is closed |
 
 ## What's proved
-The proofs take the store and SHA-256 libraries on trust. Those about a table or a view are for one that this program built up from empty. Nothing checks the hashes or summaries in a data folder as it's loaded.
+The proofs take the store and SHA-256 libraries on trust. Those about a table or a view are for one that this program built up from empty. Nothing checks the hashes or summaries in a data folder as it's loaded, or that a peer tells the truth.
 
 | Rule | Proved | Only tested |
 |-|-|-|
@@ -71,9 +71,9 @@ The proofs take the store and SHA-256 libraries on trust. Those about a table or
 | A confirmed write is never lost | Merging a batch leaves each of its records in the table, or a newer one. | That the reply waits for the disk, and that writes and corrections survive crashes and power failures. |
 | The report is true | Each step adds just the ranges that it compared and matched, or the records that it handed over. The counts that are added to `received` and `corrected` are a saved batch's size and its save's result. A merge counts the records that were newer, if no key comes twice. | That every swap is counted once, that a save returns its merge's count, the report's wording, and `peer_corrected`. |
 
-The limits on sessions and on silence are only tested. In src/wire.tests, a referee checks every line of real repairs, and both reports, against plain copies of the tables. Those have up to 1,000 keys, go down to the last digit, and take writes on either side at each round.
+GET's answer, the limits on sessions and on silence, and the memory that a repair needs are only tested. In src/wire.tests, a referee checks every line of real repairs, and both reports, against plain copies of the tables. Those have up to 1,000 keys, go down to the last digit, and take writes on either side at each round.
 
-Two different ranges can have the same checksum by chance, about once in 2^64 comparisons. A hostile writer could arrange that, and the difference would then be missed.
+Two different ranges can have the same checksum by chance, about once in 2^64 comparisons. A hostile writer can arrange that in seconds, and the difference would then be missed.
 
 ## Where things are
-In src/, `records`, `ranges` and `summaries` are the values, and `state` is the saved table. `sessions` has one side of a session, and `differences` chooses where to descend. `protocol` reads and words the lines, `talk` serves a connection, and `repair` calls the peer. src/proofs/ has what follows from their claims, and its lemmas. test/run.stet repairs two built replicas.
+In src/, `records`, `ranges` and `summaries` are the values, and `state` is the saved table. `sessions` has one side of a session, and `differences` chooses where to descend. `protocol` reads and words the lines, `talk` serves a connection, and `repair` calls the peer. src/proofs/ has what follows from their claims, and its lemmas. test/run.stet repairs two built replicas, and test/memory.stet does so with little memory.
