@@ -57,6 +57,9 @@ fn converse(edit connection: Connection) -> Text {
     last protocol.read_swap_reply returned sent and batch == sent
   }
 
+  // It goes first in a swap, so it can't know of any record that the peer has no use for.
+  claim before Session.hand_over(_, _, known) { known.is_empty() }
+
   // It only lists records that the session has just handed over.
   claim before protocol.send_swap(_, named, listed) {
     last Session.hand_over(_, chosen, _) returned outgoing

@@ -42,6 +42,11 @@ pub fn handle_connection(edit connection: Connection, peer: settings.Peer?) {
 }
 
 fn serve_requests(edit connection: Connection, peer: settings.Peer?) {
+  // A session begins with the summary that the peer sent.
+  claim before serve_session(_, compared) {
+    last next_request returned request and request == :begin(compared)
+  }
+
   loop {
     reply = match next_request(edit connection) {
       :get(key) => look_up(key)
@@ -94,6 +99,11 @@ fn serve_session(edit connection: Connection, theirs: Summary) -> Text {
 
   claim before state.save(batch) {
     last next_request returned request and request is :step(:swap(_, sent)) and batch == sent
+  }
+
+  // It hands over the ranges that the peer named, and goes by what the peer sent from them.
+  claim before Session.hand_over(_, named, known) {
+    last next_request returned request and request == :step(:swap(named, known))
   }
 
   // It only lists records that the session has just handed over.
