@@ -9,6 +9,7 @@
 - **Should a replica check its peer?** It doesn't. A `--peer` that has some other table is merged in for good. One that is the replica itself, or that holds back records which it announced, gives a report of OK. The alternative is to name the table and the replica in BEGIN, and to check each swap against its summary.
 - **Should the hashes and summaries be checked at startup?** They aren't, since that means hashing the whole table. The store refuses a damaged file, but a folder from a build that hashes or sums differently would give wrong repairs with no warning.
 - **How little memory, and how many clients, must a replica work with?** A batch is limited to 256 records and not in bytes, so it can have 17 MB. The rules on memory below follow from that. A limit in bytes would ease them all, but changes the protocol.
+- **Must a replica that's full be able to refill its peer?** With 1 GB or less and the largest rows it can't, since it has no room to copy a batch. The repair fails until it's restarted with more memory. The alternatives are to refuse writes sooner, or to read each record only as it's sent.
 
 ## Rules that must always hold
 1. The same records always give the same checksums, whatever order they arrived in.
@@ -27,6 +28,7 @@
 - A session is cut off after 30 minutes. A REPAIR counts as a session on both sides.
 - A connection is closed if it's silent for 60 s. REPAIR gives up on a peer that's silent for 30 s, or that it can't reach in 10 s.
 - There's room for one connection for each 34 MB of memory, whether it's idle or not: 7 in 256 MB, and 31 in 1 GB.
+- The whole table has to fit in memory. Once three quarters of that is in use, a write or a correction that adds data gets `ERR not_saved`.
 - A replica with 128 MB or more can hand over a table that takes a third of its memory. To take in a full batch it needs about 50 MB to spare, so one with 64 MB can't be filled with the largest rows.
 - A session keeps the records that are replaced during it in memory. So a stale replica that's short of memory may need several repairs.
 - A request that runs out of memory has its connection reset, with no reply. That includes a REPAIR.

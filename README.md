@@ -1,5 +1,5 @@
 # Replica repair partner
-A TCP server that keeps one copy of a table on disk. A peer finds where its own copy differs by comparing a tree of range checksums, and the two swap just those rows and deletion markers. The server can also be the peer that calls.
+A TCP server that keeps one copy of a table in memory, and saves it on disk. A peer finds where its own copy differs by comparing a tree of range checksums, and the two swap just those rows and deletion markers. The server can also be the peer that calls.
 
 ## Try it
 Build it with `stet build`. Then, in bash, start two replicas, let them drift apart, and repair them:
