@@ -1,14 +1,7 @@
 # Notes
 
 ## Open questions
-- **Is a key range a range of keys in alphabetical order?** Here it's a range of the keys' hashes, as in Dynamo and Cassandra, so the tree is balanced whatever the keys look like. You can't repair just the keys from `a` to `f`.
-- **What makes a record newer?** The writer gives each one a version, and the higher version is newer. Replicas have to settle a tie alike, so a deletion then beats a row, and of two rows the value that sorts later by bytes wins. A version that's far too high, as from a bad clock, holds its key until a higher one is written. A deletion at 2^63 - 1 holds it for good, on every replica. The alternative is to refuse versions that are far ahead.
-- **When may a deletion marker be dropped?** Never, since a replica that was away for long enough would bring the row back.
-- **Who may call?** The spec names no users, so anyone who can reach the port may read, write and repair. Eight callers that keep sessions open hold off every repair.
-- **Do checksums have to stand up to a hostile writer?** The spec asks for simple ones, so they don't. Someone who chooses the values on both sides can find, in seconds, different rows with the same summary. REPAIR then reports a match. A keyed or much wider checksum would stop that, but changes the protocol and the saved data.
-- **Should a replica check its peer?** It doesn't. A `--peer` that has some other table is merged in for good. One that is the replica itself, or that holds back records which it announced, gives a report of OK. The alternative is to name the table and the replica in BEGIN, and to check each swap against its summary.
-- **Should the hashes and summaries be checked at startup?** They aren't, since that means hashing the whole table. The store refuses a damaged file, but a folder from a build that hashes or sums differently would give wrong repairs with no warning.
-- **How little memory, and how many clients, must a replica work with?** A batch is limited to 256 records and not in bytes, so it can have 17 MB. The rules on memory below follow from that. A limit in bytes would ease them all, but changes the protocol.
+- **Should a replica check its peer?** It doesn't. A `--peer` that has some other table is merged in for good, and one that is the replica itself gives a report of OK.
 - **Must a replica that's full be able to refill its peer?** With 1 GB or less and the largest rows it can't, since it has no room to copy a batch. The repair fails until it's restarted with more memory. The alternatives are to refuse writes sooner, or to read each record only as it's sent.
 
 ## Rules that must always hold
@@ -21,6 +14,14 @@
 7. The report says what was really compared, sent and corrected.
 
 ## Other rules
+- A range is of the keys' hashes, so you can't repair just the keys from `a` to `f`.
+- Writers choose versions, however high. One that's far too high holds its key until a higher one is written, and a deletion at 2^63 - 1 holds it for good.
+- A deletion marker is never dropped.
+- There's no sign-in. Anyone who can reach the port may read, write and repair, and eight callers that keep sessions open hold off every repair.
+- Checksums needn't stand up to a hostile writer, who can make different rows match.
+- A peer is trusted to tell the truth about its records. One that holds some back gives a report of OK.
+- A data folder's hashes and summaries aren't checked at startup.
+- A batch is limited to 256 records and not in bytes, so it can have 17 MB.
 - A write that arrives during a session reaches the other copy in the next repair.
 - Each swap is saved as it arrives. A repair that breaks off keeps its corrections, and the next one does the rest.
 - A swap with a record from outside its ranges saves nothing. The server answers `ERR malformed`, and a REPAIR whose peer sent one fails with `ERR peer_failed`.
