@@ -1,7 +1,9 @@
 // Which peers a replica will repair with.
 import server/scenarios { checkpoint, connect_to, main_host }
 import ./main as replica
-import ./scenes { send }
+import ./samples { newest_lines, state_of, Write }
+import ./scenes { load, send }
+import ./ranges
 
 with scenarios
 
@@ -42,5 +44,37 @@ test "a repair with another table's replica is refused, and the log says why" {
     expect since.was_logged("the peer has another table")
     expect send("a", "SUM *") == pear_sum
     expect send("b", "SUM *") == plum_sum
+  })
+}
+
+// These are nearly alike, and the first stands for no name.
+const similar_names: List<Text> = ["", "orders", "Orders", "order", "orders.2", "-orders"]
+
+type NameNumber = Int where 0 <= it < 6
+
+fn sum_of(writes: [Write]) -> Text {
+  "OK {state_of(newest_lines(writes)).summary(ranges.root).text()}"
+}
+
+test "records move just when the names are equal" (
+  name_of_a: NameNumber,
+  name_of_b: NameNumber,
+  to_a: List<Write>,
+  to_b: List<Write>,
+  a_calls: Bool,
+) {
+  scenarios.run(replica.main, autostart: false, () => {
+    scenarios.start(flags_of_a(similar_names[name_of_a]))
+    start_b(similar_names[name_of_b])
+    load("a", to_a.map(write => write.line()))
+    load("b", to_b.map(write => write.line()))
+
+    reply = send(if a_calls { "a" } else { "b" }, "REPAIR")
+    sums = (send("a", "SUM *"), send("b", "SUM *"))
+    if name_of_a == name_of_b {
+      expect reply.starts_with("OK ") and sums == (sum_of(to_a + to_b), sum_of(to_a + to_b))
+    } else {
+      expect reply == "ERR wrong_table" and sums == (sum_of(to_a), sum_of(to_b))
+    }
   })
 }
