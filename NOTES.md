@@ -1,7 +1,7 @@
 # Notes
 
 ## Open questions
-- **Should a replica check its peer?** It doesn't. A `--peer` that has some other table is merged in for good, and one that is the replica itself gives a report of OK.
+- **Should a replica check that its peer isn't itself?** It doesn't, and gives a report of OK.
 - **Must a replica that's full be able to refill its peer?** With 1 GB or less and the largest rows it can't, since it has no room to copy a batch. The repair fails until it's restarted with more memory. The alternatives are to refuse writes sooner, or to read each record only as it's sent.
 
 ## Rules that must always hold
@@ -12,6 +12,7 @@
 5. After a finished repair, both copies have the newest of all that either had when it began.
 6. A write or a correction that was confirmed is never lost.
 7. The report says what was really compared, sent and corrected.
+8. No session or repair moves a record between replicas whose table names differ.
 
 ## Other rules
 - A range is of the keys' hashes, so you can't repair just the keys from `a` to `f`.
@@ -25,6 +26,8 @@
 - A write that arrives during a session reaches the other copy in the next repair.
 - Each swap is saved as it arrives. A repair that breaks off keeps its corrections, and the next one does the rest.
 - A swap with a record from outside its ranges saves nothing. The server answers `ERR malformed`, and a REPAIR whose peer sent one fails with `ERR peer_failed`.
+- A build from before `--table` counts as unnamed, and doesn't know the word `wrong_table`. So a REPAIR between it and a named replica moves nothing, but gives `ERR peer_failed`, whichever calls.
+- A BEGIN inside a session gets `ERR in_session`, whichever table it names.
 - A repair runs only when someone asks for it.
 - A session is cut off after 30 minutes. A REPAIR counts as a session on both sides.
 - A connection is closed if it's silent for 60 s. REPAIR gives up on a peer that's silent for 30 s, or that it can't reach in 10 s.

@@ -16,6 +16,8 @@ Build it with `stet build`. Then, in bash, start two replicas, let them drift ap
     ask 7001 'GET pear' 2 # OK 1, and then DEL pear 2
     kill $(jobs -p)
 
+Give each table a name with `--table NAME`, so that a mistyped `--peer` can't mix two of them. A name has 1 to 64 ASCII letters, digits, `-`, `_` or `.`, and case matters. Two replicas only repair each other if their names are equal, or neither has one. The name isn't saved, so a folder can be opened under any name, or none.
+
 There's no sign-in or encryption, so listen only on a network that you trust.
 
 With a million short rows over loopback, a repair took 4 ms when five rows differed, 7 s to fill an empty replica, and 37 s when every row differed.
@@ -36,7 +38,7 @@ Requests and replies are lines of UTF-8, with one space between words.
 | `GET key` | Reads the key's record | a listing of 0 or 1 |
 | `SUM range` | Reads the range's summary | `OK summary` |
 | `REPAIR` | Calls `--peer`, and runs a session that repairs both | `OK report peer_corrected=n` |
-| `BEGIN summary` | Starts a session on the table as it is now, and compares `*` | `OK summary` |
+| `BEGIN summary`, or from a named caller `BEGIN summary name` | Starts a session on the table as it is now, and compares `*` | `OK summary` |
 
 In a session, a range that's found to differ is **open** until it's split or swapped. The caller sends its own summaries and records, and gets the server's.
 
@@ -54,6 +56,7 @@ A **report** counts the ranges that were `compared`, that `matched` and that are
 | `too_many` | The server has over 256 records in those ranges, or the split could leave over 65,536 ranges open |
 | `no_session`, `in_session` | The request belongs in the other of the two tables above |
 | `busy` | Eight sessions are running. Or there's no room for the connection, which is then closed |
+| `wrong_table` | The two sides' table names differ, in a BEGIN or a REPAIR. No session has begun |
 | `no_peer`, `peer_failed` | There's no `--peer`, or the repair didn't finish and the log says why |
 | `malformed` | It isn't a valid request. The connection is closed |
 | `not_saved`, `unsure` | The write wasn't saved, or may have been. It's safe to repeat. The connection is closed |
@@ -70,6 +73,7 @@ The proofs take the store and SHA-256 libraries on trust. Those about a table or
 | Both copies end up with the newest | Each side compares with the summaries that it read from the other, and a swap saves no records but those it read. A session accepts any split or swap of open ranges that's within the limits, and only gives up a range that matched, was split or was swapped. It hands over every record there, except those that the other side has shown it has, or has newer. A record's line reads back as that record. Once each side has merged what the other handed over, both have the newest of both views in those ranges, or a later write. A REPAIR that reports has left no range open. | That these steps add up to a whole repair over a connection: the framing of the lines, that no swap's save is skipped, and that a repair with a healthy peer finishes. |
 | A confirmed write is never lost | Merging a batch leaves each of its records in the table, or a newer one. | That the reply waits for the disk, and that writes and corrections survive crashes and power failures. |
 | The report is true | Each step adds just the ranges that it compared and matched, or the records that it handed over. The counts that are added to `received` and `corrected` are a saved batch's size and its save's result. A merge counts the records that were newer, if no key comes twice. | That every swap is counted once, that a save returns its merge's count, the report's wording, and `peer_corrected`. |
+| No record moves between tables whose names differ | A session is only served after a BEGIN that was read as having this replica's name, or none if it has none. A REPAIR gives this replica's name, and only starts its session once the peer has accepted a BEGIN. | How the name is written and read, on the command line and in BEGIN, and that records only move in a session. |
 
 GET's answer, the limits on sessions and on silence, and the memory that a repair needs are only tested. In src/wire.tests, a referee checks every line of real repairs, and both reports, against plain copies of the tables. Those have up to 1,000 keys, go down to the last digit, and take writes on either side at each round.
 

@@ -1,4 +1,4 @@
-// replica --listen HOST:PORT [--data DIR] [--peer HOST:PORT]
+// replica --listen HOST:PORT [--data DIR] [--peer HOST:PORT] [--table NAME]
 //
 // One copy of a table, which a peer can compare with its own and repair (see README.md).
 import cli
@@ -8,31 +8,41 @@ import system
 import tasks
 import server/listener
 import server/saved_state
+import ./protocol { TableName }
 import ./state { database }
 import ./talk
 
-data Options is cli.Cli {
-  listen: net.Address,   // where clients and peers connect
-  data: cli.File?,       // the folder that holds the table (data by default)
-  peer: settings.Peer?,  // the replica that a REPAIR request calls
+data Options {
+  listen: net.Address,       // where clients and peers connect
+  data: cli.File?,           // the folder that holds the table (data by default)
+  peer: settings.Peer?,      // the replica that a REPAIR request calls
+  table_name: cli.AnyText?,  // the table's name, which a peer has to share
 }
+
+Options is cli.Cli { table_name as "--table NAME" }
 
 fn main() {
   system.private_file_modes()  // so that this machine's other users can't read what it saves
   options = cli.read<Options>("replica")
+  table_name = options.table_name.map(word => parse_table_name(word.text()))
   data: Path = options.data?.path() else "data"
   with saved_state.Store = database.open_in(data) {
-    database.upkeep().run(() => listen(options.listen, options.peer))
+    database.upkeep().run(() => listen(options.listen, options.peer, table_name))
   }
 }
 
-fn listen(address: net.Address, peer: settings.Peer?) {
+fn parse_table_name(word: Str) -> TableName {
+  TableName.of(word)
+    else fail cli.invalid("replica", "--table takes 1 to 64 ASCII letters, digits, -, _ or .")
+}
+
+fn listen(address: net.Address, peer: settings.Peer?, table_name: TableName?) {
   has_listened = listener.serve(
     address.host,
     address.port,
     talk.options,
     port => Console.line("listening on {address.line_with_port(port)}"),
-    connection => talk.handle_connection(edit connection, peer),
+    connection => talk.handle_connection(edit connection, peer, table_name),
     talk.send_goodbye,
   )
   if not has_listened { tasks.quit(1) }

@@ -1,5 +1,5 @@
 // Which peers a replica will repair with.
-import server/scenarios { checkpoint, connect_to, main_host }
+import server/scenarios { checkpoint, connect_to, main_host, run_command }
 import ./main as replica
 import ./samples { newest_lines, state_of, Write }
 import ./scenes { load, send }
@@ -41,7 +41,8 @@ test "a repair with another table's replica is refused, and the log says why" {
   with_named_pair("orders", each("users", "Orders", ""), () => {
     since = checkpoint()
     expect send(each("a", "b"), "REPAIR") == "ERR wrong_table"
-    expect since.was_logged("the peer has another table")
+    expect since.was_logged("can't finish a repair with the peer: it has another table")
+    expect since.was_logged("refused a session: the caller has another table")
     expect send("a", "SUM *") == pear_sum
     expect send("b", "SUM *") == plum_sum
   })
@@ -76,5 +77,62 @@ test "records move just when the names are equal" (
     } else {
       expect reply == "ERR wrong_table" and sums == (sum_of(to_a), sum_of(to_b))
     }
+  })
+}
+
+const fruit_report =
+  "OK compared=1 matched=0 unresolved=0 sent=1 received=1 corrected=1 peer_corrected=1"
+
+test "replicas with the same name, or with none, repair each other" {
+  name = each("", "orders", "n".repeat(64), "-Az_09.")
+  with_named_pair(name, name, () => { expect send("a", "REPAIR") == fruit_report })
+}
+
+test "a folder can be opened under another name, or none" {
+  (before, after) = each(("", "orders"), ("users", "orders"), ("users", ""))
+  with_named_pair(before, after, () => {
+    scenarios.start(flags_of_a(after))
+    expect send("later", "REPAIR") == fruit_report
+  })
+}
+
+test "a BEGIN with the wrong name starts no session, and the connection goes on" {
+  with_named_pair("orders", "orders", () => {
+    expect send("b", "BEGIN 0:0000000000000000") == "ERR wrong_table"
+    expect send("b", "BEGIN 0:0000000000000000 users") == "ERR wrong_table"
+    expect send("b", "END") == "ERR no_session"
+    expect send("b", "SWAP 1 *\nPUT pear 1 green") == "ERR no_session"
+
+    expect send("b", "BEGIN 0:0000000000000000 orders") == plum_sum
+    expect send("b", "BEGIN 0:0000000000000000 users") == "ERR in_session"
+    expect send("b", "END") == "OK compared=1 matched=0 unresolved=1 sent=0 received=0 corrected=0"
+  })
+}
+
+test "the name is checked even while eight sessions are running" {
+  with_named_pair("orders", "users", () => {
+    for i in 0..8 {
+      expect send("peer-{i}", "BEGIN 0:0000000000000000 orders") == pear_sum
+    }
+
+    expect send("a", "BEGIN 0:0000000000000000 orders") == "ERR busy"
+    expect send("a", "BEGIN 0:0000000000000000 users") == "ERR wrong_table"
+    expect send("b", "REPAIR") == "ERR wrong_table"
+  })
+}
+
+const bad_names: List<Text> = ["a/b", "", "n".repeat(65), "a b", "é"]
+
+test "a bad name in a BEGIN is malformed" {
+  with_named_pair(each("orders", ""), "", () => {
+    expect send("a", "BEGIN 0:0000000000000000 {each(bad_names)}") == "ERR malformed"
+  })
+}
+
+test "a bad --table is a usage error" {
+  scenarios.run(replica.main, autostart: false, () => {
+    result = run_command("--listen 127.0.0.1:8090 --table '{each(bad_names)}'")
+    expect result.exit_code == 2 and result.stdout == ""
+    expect result.stderr.contains("--table takes 1 to 64")
   })
 }

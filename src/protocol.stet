@@ -10,6 +10,10 @@ pub const max_line_size = records.max_key_size + records.max_value_size + 32
 // Short records are sent together until they have this many bytes.
 const piece_size = 65_536
 
+pub type TableName = Text
+  where 1 <= it.size <= 64
+    and it.bytes.all(byte => byte.is_letter() or byte.is_digit() or byte is '-' | '_' | '.')
+
 // The other side sent something that isn't part of the protocol.
 pub data Malformed {}
 
@@ -20,7 +24,7 @@ pub type Request =
   | get(RecordKey)
   | write(List<Record>)
   | sum(Range)
-  | begin(Summary)
+  | begin(Summary, TableName?)
   | step(Step)
   | repair
 
@@ -39,7 +43,9 @@ pub fn read_request(edit connection: Connection) -> Request {
     ["GET", key] => :get(required(RecordKey.of(key)))
     ["BATCH", count] => :write(read_records(edit connection, count))
     ["SUM", range] => :sum(required(ranges.parse(range)))
-    ["BEGIN", summary] => :begin(required(summaries.parse(summary)))
+    ["BEGIN", summary] => :begin(required(summaries.parse(summary)), none)
+    ["BEGIN", summary, name] =>
+      :begin(required(summaries.parse(summary)), required(TableName.of(name)))
     ["SPLIT", range, ..] => :step(:split(required(ranges.parse(range)), parse_parts(words[2..])))
     ["SWAP", count, _, ..] => {
       chosen = words[2..].map(word => required(ranges.parse(word)))
@@ -105,6 +111,11 @@ fn send_with_records(edit connection: Connection, first_line: Str, batch: [Recor
 pub fn parts_text(parts: PartSummaries) -> Text { parts.map(part => part.text()).join(" ") }
 
 // ## The calling side
+
+pub fn send_begin(edit connection: Connection, ours: Summary, table_name: TableName?) {
+  ending = if table_name is some(name) { " {name}" } else { "" }
+  connection.send("BEGIN {ours.text()}{ending}\n")
+}
 
 pub fn send_swap(edit connection: Connection, chosen: [Range], batch: [Record]) {
   names = chosen.map(range => range.text()).join(" ")

@@ -5,10 +5,11 @@ import settings
 import server/listener { Connection }
 import server/saved_state
 import ./differences { Difference }
-import ./protocol
+import ./protocol { TableName }
 import ./ranges { Range }
 import ./sessions { Session }
 import ./state { database }
+import ./summaries { Summary }
 
 const reply_timeout = 30s
 
@@ -16,30 +17,35 @@ const reply_timeout = 30s
 // so the sockets can hold them, and neither side is stuck writing to the other.
 const splits_per_round = 64
 
-pub data PeerFailed { why: LogLine }
+// `kind` is the word that the operator gets, and `why` is for the log.
+pub data Failure { kind: FailureKind = :peer_failed, why: LogLine }
+
+pub type FailureKind = peer_failed | wrong_table
 
 // Runs a whole session with the peer, and returns the report. If it fails partway, the corrections
 // so far stay saved, and the next repair has less to do.
-pub fn run(peer: settings.Peer) -> Text {
-  socket = net.connect(peer.host, peer.port) catch e { fail PeerFailed { why: "{e}" } }
+pub fn run(peer: settings.Peer, table_name: TableName?) -> Text {
+  socket = net.connect(peer.host, peer.port) catch e { fail Failure { why: "{e}" } }
   var connection = listener.wrap_outgoing(socket.id(), reply_timeout)
-  converse(edit connection) catch e {
+  converse(edit connection, table_name) catch e {
     match e {
-      listener.EndReason(reason) => fail PeerFailed { why: "{reason}" }
-      protocol.Refused(refused) => fail PeerFailed { why: "it answered ERR {refused.word}" }
-      protocol.Malformed(_) | sessions.Refusal(_) => fail PeerFailed {
-        why: "it broke the protocol",
-      }
+      listener.EndReason(reason) => fail Failure { why: "{reason}" }
+      protocol.Refused(refused) => fail Failure { why: "it answered ERR {refused.word}" }
+      protocol.Malformed(_) | sessions.Refusal(_) => fail Failure { why: "it broke the protocol" }
+      Failure(failure) => fail failure
       error.Error(not_saved) => fail not_saved
     }
   }
 }
 
-fn converse(edit connection: Connection) -> Text {
+fn converse(edit connection: Connection, table_name: TableName?) -> Text {
   // Whatever the peer answers, a repair that reports has left no range open.
   claim before Session.report_text(finished) {
     every range: Range { not finished.is_open(range) }
   }
+
+  // No record moves until the peer has been told the table's name, and has accepted.
+  claim before Session.new(_, _) { protocol.send_begin(_, _, table_name) returned _ }
 
   // It never takes a second view of the table.
   claim saved_state.Database.state.calls.size <= 1
@@ -75,14 +81,21 @@ fn converse(edit connection: Connection) -> Text {
 
   view = database.state()
   ours = view.summary(ranges.root)
-  connection.send("BEGIN {ours.text()}\n")
-  theirs = protocol.read_begin_reply(edit connection)
+  theirs = begin(edit connection, ours, table_name)
 
   var session = Session(view, theirs)
   descend(edit connection, edit session, differences.among([ranges.root], [ours], [theirs]))
 
   connection.send("END\n")
   "{session.report_text()} peer_corrected={protocol.read_end_reply(edit connection)}"
+}
+
+// Starts a session, and returns the peer's summary of its table.
+fn begin(edit connection: Connection, ours: Summary, table_name: TableName?) -> Summary {
+  protocol.send_begin(edit connection, ours, table_name)
+  protocol.read_begin_reply(edit connection) catch protocol.Refused { word: "wrong_table" } {
+    fail Failure { kind: :wrong_table, why: "it has another table" }
+  }
 }
 
 // Swaps the differences that are narrow enough, and splits the others, depth first.

@@ -6,7 +6,7 @@ import tasks
 import server/listener { Connection }
 import server/saved_state
 import server/slots
-import ./protocol { Request }
+import ./protocol { Request, TableName }
 import ./ranges { Range }
 import ./records { Record }
 import ./repair
@@ -26,8 +26,12 @@ pub const options: listener.Options = listener.Options {
   shutdown_timeout: 4s,
 }
 
-pub fn handle_connection(edit connection: Connection, peer: settings.Peer?) {
-  serve_requests(edit connection, peer) catch e {
+pub fn handle_connection(
+  edit connection: Connection,
+  peer: settings.Peer?,
+  table_name: TableName?,
+) {
+  serve_requests(edit connection, peer, table_name) catch e {
     match e {
       listener.EndReason(reason) => fail reason
 
@@ -41,22 +45,30 @@ pub fn handle_connection(edit connection: Connection, peer: settings.Peer?) {
   }
 }
 
-fn serve_requests(edit connection: Connection, peer: settings.Peer?) {
-  // A session begins with the summary that the peer sent.
+fn serve_requests(edit connection: Connection, peer: settings.Peer?, table_name: TableName?) {
+  // A session begins with the summary that the peer sent, and only if it named this very table.
   claim before serve_session(_, compared) {
-    last next_request returned request and request == :begin(compared)
+    last next_request returned request and request == :begin(compared, table_name)
   }
+
+  // A repair gives this table's name to the peer.
+  claim before protocol.send_begin(_, _, named) { named == table_name }
 
   loop {
     reply = match next_request(edit connection) {
       :get(key) => look_up(key)
       :write(batch) => "OK {state.save(batch)}"
       :sum(range) => "OK {database.state().summary(range).text()}"
-      :begin(theirs) => limit_session(() => serve_session(edit connection, theirs))
+      :begin(theirs, named) if named == table_name =>
+        limit_session(() => serve_session(edit connection, theirs))
+      :begin(_, named) => {
+        Log.line("refused a session: the caller has another table, {named else "with no name"}")
+        "ERR wrong_table"
+      }
       :step(_) => "ERR no_session"
       :repair => {
         connection.flush()  // Earlier replies shouldn't wait for the whole repair.
-        call_peer(peer)
+        call_peer(peer, table_name)
       }
     }
 
@@ -78,11 +90,11 @@ fn limit_session<E>(run: fn() -> Text fails E) -> Text fails E {
   slots.try_run(session_slots, "", () => tasks.limit_waits(max_session_time, run)) else "ERR busy"
 }
 
-fn call_peer(peer: settings.Peer?) -> Text {
+fn call_peer(peer: settings.Peer?, table_name: TableName?) -> Text {
   address = peer else return "ERR no_peer"
-  limit_session(() => "OK {repair.run(address)}") catch repair.PeerFailed(failure) {
+  limit_session(() => "OK {repair.run(address, table_name)}") catch repair.Failure(failure) {
     Log.line("can't finish a repair with the peer: {failure.why}")
-    "ERR peer_failed"
+    "ERR {failure.kind.name}"
   }
 }
 
