@@ -27,9 +27,13 @@ pub fn start(port: net.Port, peer_port: net.Port, memory: Setting? = none) -> ex
   server
 }
 
+pub fn stop(take server: exec.Child) {
+  if exec.stop(server, :term, 10s) is not :exited(0) { panic("a replica didn't stop cleanly") }
+}
+
 // Stops the replica that's at this port, and removes its data.
 pub fn discard(take server: exec.Child, port: net.Port) {
-  if exec.stop(server, :term, 10s) is not :exited(0) { panic("a replica didn't stop cleanly") }
+  stop(server)
   io.remove_tree("data-{port}")
 }
 
@@ -43,10 +47,27 @@ pub fn ask(port: net.Port, request: Str) -> Text {
 pub fn write(port: net.Port, count: Int, line: fn(Int) -> Text, batch_size: Int = 256) {
   for first in 0..count by batch_size {
     size = min(batch_size, count - first)
-    var request = "BATCH {size}\n"
-    for i in first..first + size { request.add("{line(i)}\n") }
-    if ask(port, request) != "OK {size}" { panic("a batch wasn't saved") }
+    if not write_batch(port, first, size, line) { panic("a batch wasn't saved") }
   }
+}
+
+// Writes until not even one more record is saved, and returns how many were.
+pub fn write_until_full(port: net.Port, line: fn(Int) -> Text, batch_size: Int) -> Int {
+  var count = 0
+  for size in [batch_size, 1] {
+    while write_batch(port, count, size, line) { count += size }
+  }
+
+  count
+}
+
+// Returns false if the replica says that it didn't save them.
+fn write_batch(port: net.Port, first: Int, size: Int, line: fn(Int) -> Text) -> Bool {
+  var request = "BATCH {size}\n"
+  for i in first..first + size { request.add("{line(i)}\n") }
+  reply = ask(port, request)
+  if reply != "OK {size}" and reply != "ERR not_saved" { panic("a batch got the wrong reply") }
+  reply == "OK {size}"
 }
 
 pub fn repair(title: Str, port: net.Port, expected: Str) {
