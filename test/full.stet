@@ -1,24 +1,19 @@
-// A replica that's full has to be able to refill an empty peer. A free port is in PORT.
+// A replica that's full has to be able to refill an empty peer, whatever the size of its rows.
+// slow/full.stet has the loads that take longest. A free port is in PORT.
 import settings
-import ./replicas
+import ./refills { Load }
 
 fn main() {
-  holder = settings.port("PORT") else panic("PORT isn't set")
-  peer = holder + 1
-  holder_server = replicas.start(holder, peer_port: peer, memory: "256M")
-  peer_server = replicas.start(peer, peer_port: holder, memory: "4G")
+  port = settings.port("PORT") else panic("PORT isn't set")
+  loads: List<Load> = [
+    Load { memory: "256M", value_size: 16_000, min_rows: 8_389 },
+    Load { memory: "256M", value_size: 65_536, min_rows: 2_048 },
+    Load { memory: "128M", value_size: 65_536, min_rows: 1_024 },
+    Load { memory: "128M", key_size: 1_024, value_size: 65_536, min_rows: 1_024 },
+    Load { memory: "128M", value_size: 1_000, min_rows: 75_119 },
 
-  value = "v".repeat(16_000)
-  rows = replicas.write_until_full(holder, i => "PUT k{i} 1 {value}", batch_size: 64)
-  if rows < 8_389 { panic("it refused writes too soon") }
-
-  replicas.repair(
-    "a full replica",
-    holder,
-    "sent={rows} received=0 corrected=0 peer_corrected={rows}",
-  )
-  replicas.expect_equal_tables(holder, peer)
-
-  replicas.discard(holder_server, holder)
-  replicas.discard(peer_server, peer)
+    // Just over a power of two, a value takes the most memory for its size.
+    Load { memory: "128M", key_size: 1_024, value_size: 16_400, min_rows: 4_093 },
+  ]
+  for load in loads { refills.check(port, load) }
 }
