@@ -2,7 +2,6 @@
 
 ## Open questions
 - **Should a replica check that its peer isn't itself?** It doesn't, and gives a report of OK.
-- **Must a replica that's full be able to refill its peer?** With 1 GB or less and the largest rows it can't, since it has no room to copy a batch. The repair fails until it's restarted with more memory. The alternatives are to refuse writes sooner, or to read each record only as it's sent.
 
 ## Rules that must always hold
 1. The same records always give the same checksums, whatever order they arrived in.
@@ -13,6 +12,7 @@
 6. A write or a correction that was confirmed is never lost.
 7. The report says what was really compared, sent and corrected.
 8. No session or repair moves a record between replicas whose table names differ.
+9. A replica with 128 MB or more can hand all that it has confirmed to an empty peer that has room, whatever the size of the rows and whichever side calls, and also after a restart with the same memory.
 
 ## Other rules
 - A range is of the keys' hashes, so you can't repair just the keys from `a` to `f`.
@@ -32,7 +32,7 @@
 - A session is cut off after 30 minutes. A REPAIR counts as a session on both sides.
 - A connection is closed if it's silent for 60 s. REPAIR gives up on a peer that's silent for 30 s, or that it can't reach in 10 s.
 - There's room for one connection for each 34 MB of memory, whether it's idle or not: 7 in 256 MB, and 31 in 1 GB.
-- The whole table has to fit in memory. Once three quarters of that is in use, a write or a correction that adds data gets `ERR not_saved`.
-- A replica with 128 MB or more can hand over a table that takes a third of its memory. To take in a full batch it needs about 50 MB to spare, so one with 64 MB can't be filled with the largest rows.
+- The whole table has to fit in memory. Once three quarters of that is in use, a write or a correction that adds data gets `ERR not_saved`. By then, values of 16,000 bytes or more take at least half of it.
+- To take in a full batch, a replica needs about 50 MB to spare, so one with 64 MB can't be filled with the largest rows.
 - A session keeps the records that are replaced during it in memory. So a stale replica that's short of memory may need several repairs.
 - A request that runs out of memory has its connection reset, with no reply. That includes a REPAIR.

@@ -68,16 +68,16 @@ The proofs take the store and SHA-256 libraries on trust. Those about a table or
 |-|-|-|
 | The same records give the same checksums | Each saved record's position and digest are the hashes defined above. At every depth, a range's summary is the count of its records and the sum of their digests. So the same writes give the same summaries, in any order and any batches. | How ranges and summaries are written and read as text. |
 | Newer is never replaced by older | No change removes a saved record, or replaces it by one that isn't newer. That's also checked at each write. A version never goes down, and a deleted row only comes back with a higher one. Of any different records for a key, exactly one is the newest. | Which of two values wins a tie. |
-| Nothing is sent from a range that matched | Once a range has matched, a session never hands over a record from it. A swap's request and its reply list just what the session has handed over. | That nothing else is put on the wire, and that a record from outside the swapped ranges is refused, on both sides. |
+| Nothing is sent from a range that matched | Once a range has matched, a session never hands over a record from it. A swap's request and its reply are built from the session's view, and from just the places in it that the session has handed over. | That each of those records is written out once, that nothing else is put on the wire, and that a record from outside the swapped ranges is refused, on both sides. |
 | A session's view is steady | Each side takes at most one view of the table in a session, and a session's view never changes. | That it's taken as the session begins, and that the summaries on the wire are the view's. |
 | Both copies end up with the newest | Each side compares with the summaries that it read from the other, and a swap saves no records but those it read. A session accepts any split or swap of open ranges that's within the limits, and only gives up a range that matched, was split or was swapped. It hands over every record there, except those that the other side has shown it has, or has newer. A record's line reads back as that record. Once each side has merged what the other handed over, both have the newest of both views in those ranges, or a later write. A REPAIR that reports has left no range open. | That these steps add up to a whole repair over a connection: the framing of the lines, that no swap's save is skipped, and that a repair with a healthy peer finishes. |
 | A confirmed write is never lost | Merging a batch leaves each of its records in the table, or a newer one. | That the reply waits for the disk, and that writes and corrections survive crashes and power failures. |
 | The report is true | Each step adds just the ranges that it compared and matched, or the records that it handed over. The counts that are added to `received` and `corrected` are a saved batch's size and its save's result. A merge counts the records that were newer, if no key comes twice. | That every swap is counted once, that a save returns its merge's count, the report's wording, and `peer_corrected`. |
 | No record moves between tables whose names differ | A session is only served after a BEGIN that was read as having this replica's name, or none if it has none. A REPAIR gives this replica's name, and only starts its session once the peer has accepted a BEGIN. | How the name is written and read, on the command line and in BEGIN, and that records only move in a session. |
 
-GET's answer, the limits on sessions and on silence, and the memory that a repair needs are only tested. In src/wire.tests, a referee checks every line of real repairs, and both reports, against plain copies of the tables. Those have up to 1,000 keys, go down to the last digit, and take writes on either side at each round.
+GET's answer, the limits on sessions and on silence, and the memory that a repair needs are only tested. So is the rule that a full replica with 128 MB or more can refill its peer. In src/wire.tests, a referee checks every line of real repairs, and both reports, against plain copies of the tables. Those have up to 1,000 keys, go down to the last digit, and take writes on either side at each round.
 
 Two different ranges can have the same checksum by chance, about once in 2^64 comparisons. A hostile writer can arrange that in seconds, and the difference would then be missed.
 
 ## Where things are
-In src/, `records`, `ranges` and `summaries` are the values, and `state` is the saved table. `sessions` has one side of a session, and `differences` chooses where to descend. `protocol` reads and words the lines, `talk` serves a connection, and `repair` calls the peer. src/proofs/ has what follows from their claims, and its lemmas. test/run.stet repairs two built replicas, and test/memory.stet does so with little memory.
+In src/, `records`, `ranges` and `summaries` are the values, and `state` is the saved table. `sessions` has one side of a session, and `differences` chooses where to descend. `protocol` reads and words the lines, `talk` serves a connection, and `repair` calls the peer. src/proofs/ has what follows from their claims, and its lemmas. test/run.stet repairs two built replicas, test/memory.stet does so with little memory, and test/full.stet refills a peer from a replica that's full. slow/full.stet does that with 1 GB and with over a million short rows, and the gate doesn't run it.

@@ -2,6 +2,7 @@
 import server/listener { Connection }
 import ./ranges { Range }
 import ./records { Record, RecordKey }
+import ./state { Place, State }
 import ./summaries { PartSummaries, Summary }
 
 // The longest line is a PUT, whose verb, version and spaces take under 32 bytes.
@@ -89,20 +90,21 @@ fn parse_parts(words: [Str]) -> PartSummaries {
 
 fn required<T>(take parsed: T?) -> T { parsed else fail Malformed {} }
 
-pub fn send_listing(edit connection: Connection, batch: [Record]) {
-  send_with_records(edit connection, "OK {batch.size}", batch)
+pub fn send_listing(edit connection: Connection, view: State, places: [Place]) {
+  send_with_records(edit connection, "OK {places.size}", view, places)
 }
 
-// A batch can have 17 MB of text, so it's sent in pieces and never built whole.
-fn send_with_records(edit connection: Connection, first_line: Str, batch: [Record]) {
+// A batch can have 17 MB, and a full replica has about 1 MB to spare. So each record is read from
+// the view only as it's sent, and the text goes in pieces.
+fn send_with_records(edit connection: Connection, first_line: Str, view: State, places: [Place]) {
   var piece = "{first_line}\n"
-  for record in batch {
+  for place in places {
     if piece.size >= piece_size {
       connection.send(piece)
       piece.clear()
     }
 
-    piece.add("{record.line()}\n")
+    piece.add("{view.record_at(place).line()}\n")
   }
 
   connection.send(piece)
@@ -117,9 +119,9 @@ pub fn send_begin(edit connection: Connection, ours: Summary, table_name: TableN
   connection.send("BEGIN {ours.text()}{ending}\n")
 }
 
-pub fn send_swap(edit connection: Connection, chosen: [Range], batch: [Record]) {
+pub fn send_swap(edit connection: Connection, chosen: [Range], view: State, places: [Place]) {
   names = chosen.map(range => range.text()).join(" ")
-  send_with_records(edit connection, "SWAP {batch.size} {names}", batch)
+  send_with_records(edit connection, "SWAP {places.size} {names}", view, places)
 }
 
 // Returns what follows the reply's OK.

@@ -67,7 +67,7 @@ fn converse(edit connection: Connection, table_name: TableName?) -> Text {
   claim before Session.hand_over(_, _, known) { known.is_empty() }
 
   // It only lists records that the session has just handed over.
-  claim before protocol.send_swap(_, named, listed) {
+  claim before protocol.send_swap(_, named, _, listed) {
     last Session.hand_over(_, chosen, _) returned outgoing
       and chosen == named
       and outgoing == listed
@@ -192,8 +192,10 @@ fn swap_records(edit connection: Connection, edit session: Session, chosen: [Ran
     }
   }
 
+  claim before protocol.send_swap(_, _, source, _) { identical(source, (old session).view) }
+
   outgoing = session.hand_over(chosen, theirs: [])
-  protocol.send_swap(edit connection, chosen, outgoing)
+  protocol.send_swap(edit connection, chosen, session.view, outgoing)
   incoming = protocol.read_swap_reply(edit connection, chosen)
   session.count_received(incoming.size, corrected: state.save(incoming))
 }

@@ -3,7 +3,7 @@
 // A range is *open* from when it's found to differ until it's split into its parts or swapped.
 import ./ranges { Position, Range }
 import ./records { Record }
-import ./state { State }
+import ./state { Place, State }
 import ./summaries { PartSummaries, Summary }
 
 part proofs/swaps
@@ -178,14 +178,17 @@ pub fn Session.split(edit self, range: Range, theirs: PartSummaries) {
   }
 }
 
-// Closes these open ranges, and returns the records to send from them. It leaves out any that
-// `theirs` shows the other side has no use for.
-pub fn Session.hand_over(edit self, chosen: [Range], theirs: [Record]) -> List<Record> {
+// Closes these open ranges, and returns the view's places for the records to send from them. It
+// leaves out any that `theirs` shows the other side has no use for. A full replica has no room for
+// copies of the records themselves.
+pub fn Session.hand_over(edit self, chosen: [Range], theirs: [Record]) -> List<Place> {
   // Nothing is sent from a range that matched, or that was sent before.
   claim if succeeds and @view.has_records_in_place() {
     every settled: Range {
       if (old self).is_settled(settled) {
-        every record in result { not settled.has(record.position) }
+        every place in result {
+          @view.row_at(place) is some(record) and not settled.has(record.position)
+        }
       }
     }
   }
@@ -220,7 +223,7 @@ pub fn Session.hand_over(edit self, chosen: [Range], theirs: [Record]) -> List<R
   if Set.of(chosen).size < chosen.size { fail Refusal.not_open }
   if chosen.sum(range => @count_in(range)) > records.max_batch_size { fail Refusal.too_many }
 
-  var outgoing = List<Record>()
+  var outgoing = List<Place>()
   for i, range in chosen {
     invariant every open in @open { (old @open).has(open) and not chosen[..i].has(open) }
     invariant every open in old @open { chosen[..i].has(open) or @open.has(open) }
@@ -234,11 +237,14 @@ pub fn Session.hand_over(edit self, chosen: [Range], theirs: [Record]) -> List<R
   outgoing
 }
 
-// These are all of the view's records in the ranges, except those that `theirs` has, or has newer.
-spec fn is_offer(offer: [Record], view: State, chosen: [Range], theirs: [Record]) -> Bool {
-  every record: Record {
-    offer.has(record)
-      == (view.holds(record) and is_in(record, chosen) and not is_known(record, theirs))
+// These are the places of all of the view's records in the ranges, except those that `theirs` has,
+// or has newer.
+spec fn is_offer(offer: [Place], view: State, chosen: [Range], theirs: [Record]) -> Bool {
+  every place: Place {
+    offer.has(place)
+      == (view.row_at(place) is some(record)
+        and is_in(record, chosen)
+        and not is_known(record, theirs))
   }
 }
 
@@ -252,16 +258,31 @@ spec fn is_known(record: Record, theirs: [Record]) -> Bool {
 
 fn Session.count_in(self, range: Range) -> Int { @view.summary(range).count }
 
-fn news_in(view: State, range: Range, theirs: [Record]) -> List<Record> {
+fn news_in(view: State, range: Range, theirs: [Record]) -> List<Place> {
   claim if view.has_records_in_place() {
-    every record: Record {
-      result.has(record)
-        == (view.holds(record) and range.has(record.position) and not is_known(record, theirs))
+    every place: Place {
+      result.has(place)
+        == (view.row_at(place) is some(record)
+          and range.has(record.position)
+          and not is_known(record, theirs))
     }
   }
 
-  var found = view.records_in(range)
-  found.retain(record => is_news(record, theirs))
+  places = view.places_in(range)
+  if theirs.is_empty() { return places }
+
+  var found = List<Place>()
+  for done, place in places {
+    invariant every other: Place {
+      found.has(other)
+        == (places[..done].has(other)
+          and view.row_at(other) is some(record)
+          and not is_known(record, theirs))
+    }
+
+    if is_news(view.record_at(place), theirs) { found.push(place) }
+  }
+
   found
 }
 

@@ -10,6 +10,11 @@ fn begin(theirs: Summary) -> Session { Session(Frozen.of(state_of(table_lines)),
 
 fn every_part(summary: Summary) -> PartSummaries { List.filled(ranges.fanout, summary) }
 
+fn Session.records_handed_over(edit self, chosen: [Range], theirs: [Record]) -> List<Record> {
+  places = @hand_over(chosen, theirs)
+  places.map(place => @view.record_at(place))
+}
+
 test "equal tables leave nothing to split" {
   var session = begin(state_of(table_lines).summary(ranges.root))
   expect session.split(ranges.root, every_part(unlike_any)) fails :not_open
@@ -51,7 +56,7 @@ test "nothing is sent from a range that matched, or from one above or inside it"
   session.split(ranges.root, ranges.root.parts().map(part => theirs.summary(part)))
 
   expect session.hand_over([range("3*"), range(each("c*", "*", "ca*"))], []) fails :not_open
-  expect session.hand_over([range("3*")], []) == [record("PUT b 2 y")]
+  expect session.records_handed_over([range("3*")], []) == [record("PUT b 2 y")]
 }
 
 test "a range is sent only once" {
@@ -65,7 +70,7 @@ test "a range is sent only once" {
 test "a record isn't sent to a side that has it, or a newer one" {
   var session = begin(Summary {})
   theirs = [record("PUT a 1 x"), record("DEL b 2"), record("PUT c 2 stale")]
-  expect session.hand_over([ranges.root], theirs) == [record("DEL c 3")]
+  expect session.records_handed_over([ranges.root], theirs) == [record("DEL c 3")]
 }
 
 test "a range of more than a batch has to be split first" {

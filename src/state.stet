@@ -13,7 +13,7 @@ part proofs/merges, proofs/state
 const saved_depth = 4
 
 // The position comes first, so that a range's records are next to each other.
-type Place = (Position, Text)
+pub type Place = (Position, Text)
 
 pub type State {
   records: store.Table<Place, Record> = store.Table(),
@@ -114,18 +114,20 @@ fn State.walk(self, range: Range) -> store.Iter<Place, Record> {
   @records.all().from(range.start).through(range.end() - 1)
 }
 
-pub fn State.records_in(self, range: Range) -> List<Record> {
-  claim if @has_records_in_place() {
-    every record in result { range.has(record.position) }
+pub fn State.places_in(self, range: Range) -> List<Place> {
+  claim every place: Place {
+    result.has(place) == (@row_at(place) is not none and range.has(place.0))
   }
 
-  claim if @has_records_in_place() {
-    every record: Record {
-      result.has(record) == (@holds(record) and range.has(record.position))
-    }
-  }
+  @walk(range).keys()
+}
 
-  @walk(range).values()
+pub spec fn State.row_at(self, place: Place) -> Record? { @records.row(place) }
+
+pub fn State.record_at(self, place: Place) -> Record {
+  claim @row_at(place) == some(result)
+
+  @records.get(place) else panic("a place comes from the same view")
 }
 
 pub fn State.summary(self, range: Range) -> Summary {

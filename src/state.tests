@@ -47,7 +47,7 @@ test "keys with the same position are kept apart, and summed together at every d
   for depth in 0..=ranges.max_depth {
     word = "{hex_hash(first).first_bytes(depth)}*"
     expect state.summary(range(word)).text() == PlainTable(lines).summary(word)
-    expect state.records_in(range(word)).map(it => it.line()).sorted()
+    expect state.places_in(range(word)).map(it => state.record_at(it).line()).sorted()
       == PlainTable(lines).within([word]).lines()
   }
 }

@@ -119,7 +119,7 @@ fn serve_session(edit connection: Connection, theirs: Summary) -> Text {
   }
 
   // It only lists records that the session has just handed over.
-  claim before protocol.send_listing(_, listed) {
+  claim before protocol.send_listing(_, _, listed) {
     last Session.hand_over returned outgoing and outgoing == listed
   }
 
@@ -157,6 +157,7 @@ fn swap_records(
   incoming: [Record],
 ) {
   proved require records.have_right_hashes(incoming)
+  claim before protocol.send_listing(_, source, _) { identical(source, (old session).view) }
 
   outgoing = session.hand_over(chosen, incoming) catch refusal {
     connection.send("ERR {refusal.name}\n")
@@ -164,7 +165,7 @@ fn swap_records(
   }
 
   session.count_received(incoming.size, corrected: state.save(incoming))
-  protocol.send_listing(edit connection, outgoing)
+  protocol.send_listing(edit connection, session.view, outgoing)
 }
 
 pub fn send_goodbye(socket: net.Conn, reason: listener.EndReason) {

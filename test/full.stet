@@ -1,5 +1,5 @@
 // A replica that's full has to be able to refill an empty peer, whatever the size of its rows.
-// slow/full.stet has the loads that take longest. A free port is in PORT.
+// slow/full.stet has more loads. A free port is in PORT.
 import settings
 import ./refills { Load }
 
@@ -7,10 +7,7 @@ fn main() {
   port = settings.port("PORT") else panic("PORT isn't set")
   loads: List<Load> = [
     Load { memory: "256M", value_size: 16_000, min_rows: 8_389 },
-    Load { memory: "256M", value_size: 65_536, min_rows: 2_048 },
     Load { memory: "128M", value_size: 65_536, min_rows: 1_024 },
-    Load { memory: "128M", key_size: 1_024, value_size: 65_536, min_rows: 1_024 },
-    Load { memory: "128M", value_size: 1_000, min_rows: 75_119 },
 
     // Just over a power of two, a value takes the most memory for its size.
     Load { memory: "128M", key_size: 1_024, value_size: 16_400, min_rows: 4_093 },
