@@ -136,3 +136,14 @@ test "a bad --table is a usage error" {
     expect result.stderr.contains("--table takes 1 to 64")
   })
 }
+
+test "a replica that calls itself says so" {
+  flags: [Str] = ["--listen", "127.0.0.1:8090", "--peer", each("127.0.0.1:8090", "localhost:8090")]
+  scenarios.run(replica.main, settings: flags, () => {
+    expect send("a", "PUT pear 1 green") == "OK 1"
+    since = checkpoint()
+    expect send("a", "REPAIR") == "ERR own_peer"
+    expect since.was_logged("can't finish a repair with the peer: it is this replica")
+    expect send("a", "GET pear") == "OK 1\nPUT pear 1 green"
+  })
+}
