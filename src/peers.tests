@@ -1,8 +1,9 @@
 // Which peers a replica will repair with.
-import server/scenarios { checkpoint, connect_to, main_host, run_command }
+import tasks
+import server/scenarios { checkpoint, connect_to, listen_at, main_host, run_command, write_bytes }
 import ./main as replica
 import ./samples { newest_lines, state_of, Write }
-import ./scenes { load, send }
+import ./scenes { heard, load, send }
 import ./ranges
 
 with scenarios
@@ -147,3 +148,36 @@ test "a replica that calls itself says so" {
     expect send("a", "GET pear") == "OK 1\nPUT pear 1 green"
   })
 }
+
+type SessionCount = Int where 0 <= it <= 6
+
+// The test forwards the call, as a proxy or a router would, so no address shows where it ends up.
+// Both replicas have the same name and records, and "a" is busy with other callers meanwhile.
+test "a repair succeeds just when its call ends at another replica" (
+  ends_at_itself: Bool,
+  is_named: Bool,
+  writes: List<Write>,
+  late_write: Write?,
+  other_sessions: SessionCount,
+) {
+  name = if is_named { "orders" } else { "" }
+  scenarios.run(replica.main, autostart: false, () => {
+    scenarios.start(flags_of_a(name))
+    main_host().start_service("--listen 127.0.0.1:9001 --data b {table_flags(name).join(" ")}")
+    connect_to("b", 9001)
+    for side in ["a", "b"] { load(side, writes.map(write => write.line())) }
+
+    listen_at("outside", 9000)
+    connect_to("inside", if ends_at_itself { 8090 } else { 9001 })
+    _ = write_bytes("a", "REPAIR\n", 1s)
+    var requests = heard("outside")
+    if late_write is some(write) { _ = send("writer", write.line()) }
+    for i in 0..other_sessions { expect send("caller-{i}", requests).starts_with("OK ") }
+    while requests != "" { requests = send("outside", send("inside", requests)) }
+
+    expect heard("a") == if ends_at_itself { "ERR own_peer" } else { matched_report }
+  })
+}
+
+const matched_report =
+  "OK compared=1 matched=1 unresolved=0 sent=0 received=0 corrected=0 peer_corrected=0"
