@@ -1,7 +1,7 @@
 # Notes
 
 ## Open questions
-- **Should a replica check that its peer isn't itself?** It doesn't, and gives a report of OK.
+None.
 
 ## Rules that must always hold
 1. The same records always give the same checksums, whatever order they arrived in.
@@ -13,6 +13,7 @@
 7. The report says what was really compared, sent and corrected.
 8. No session or repair moves a record between replicas whose table names differ.
 9. A replica with 128 MB or more can hand all that it has confirmed to an empty peer that has room, whatever the size of the rows and whichever side calls, and also after a restart with the same memory.
+10. REPAIR answers `OK` only after comparing with another replica.
 
 ## Other rules
 - A range is of the keys' hashes, so you can't repair just the keys from `a` to `f`.
@@ -28,6 +29,7 @@
 - A swap with a record from outside its ranges saves nothing. The server answers `ERR malformed`, and a REPAIR whose peer sent one fails with `ERR peer_failed`.
 - A build from before `--table` counts as unnamed, and doesn't know the word `wrong_table`. So a REPAIR between it and a named replica moves nothing, but gives `ERR peer_failed`, whichever calls.
 - A BEGIN inside a session gets `ERR in_session`, whichever table it names.
+- A replica that has no room for another connection can't take its own call, so its REPAIR gives `ERR peer_failed` and not `ERR own_peer`.
 - A repair runs only when someone asks for it.
 - A session is cut off after 30 minutes. A REPAIR counts as a session on both sides.
 - A connection is closed if it's silent for 60 s. REPAIR gives up on a peer that's silent for 30 s, or that it can't reach in 10 s.

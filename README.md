@@ -57,9 +57,12 @@ A **report** counts the ranges that were `compared`, that `matched` and that are
 | `no_session`, `in_session` | The request belongs in the other of the two tables above |
 | `busy` | Eight sessions are running. Or there's no room for the connection, which is then closed |
 | `wrong_table` | The two sides' table names differ, in a BEGIN or a REPAIR. No session has begun |
+| `own_peer` | `--peer` leads back to this replica |
 | `no_peer`, `peer_failed` | There's no `--peer`, or the repair didn't finish and the log says why |
 | `malformed` | It isn't a valid request. The connection is closed |
 | `not_saved`, `unsure` | The write wasn't saved, or may have been. It's safe to repeat. The connection is closed |
+
+Each run of a replica makes up a random key, and answers a GET of it with `ERR own_peer`, in a session or not. If a replica is sent a BEGIN while it waits for the reply to its own, it may have called itself, so it sends that GET next. Any other replica just gives its usual reply.
 
 ## What's proved
 The proofs take the store and SHA-256 libraries on trust. Those about a table or a view are for one that this program built up from empty. Nothing checks the hashes or summaries in a data folder as it's loaded, or that a peer tells the truth.
@@ -74,10 +77,11 @@ The proofs take the store and SHA-256 libraries on trust. Those about a table or
 | A confirmed write is never lost | Merging a batch leaves each of its records in the table, or a newer one. | That the reply waits for the disk, and that writes and corrections survive crashes and power failures. |
 | The report is true | Each step adds just the ranges that it compared and matched, or the records that it handed over. The counts that are added to `received` and `corrected` are a saved batch's size and its save's result. A merge counts the records that were newer, if no key comes twice. | That every swap is counted once, that a save returns its merge's count, the report's wording, and `peer_corrected`. |
 | No record moves between tables whose names differ | A session is only served after a BEGIN that was read as having this replica's name, or none if it has none. A REPAIR gives this replica's name, and only starts its session once the peer has accepted a BEGIN. | How the name is written and read, on the command line and in BEGIN, and that records only move in a session. |
+| REPAIR only reports on another replica | It only compares after a check, which passes if its count of BEGINs is unchanged, or the peer didn't know its own key. | That each BEGIN is counted and the key is recognized, so that the check catches the replica itself, and no other. |
 
 GET's answer, the limits on sessions and on silence, and the memory that a repair needs are only tested. So is the rule that a full replica with 128 MB or more can refill its peer. In src/wire.tests, a referee checks every line of real repairs, and both reports, against plain copies of the tables. Those have up to 1,000 keys, go down to the last digit, and take writes on either side at each round.
 
 Two different ranges can have the same checksum by chance, about once in 2^64 comparisons. A hostile writer can arrange that in seconds, and the difference would then be missed.
 
 ## Where things are
-In src/, `records`, `ranges` and `summaries` are the values, and `state` is the saved table. `sessions` has one side of a session, and `differences` chooses where to descend. `protocol` reads and words the lines, `talk` serves a connection, and `repair` calls the peer. src/proofs/ has what follows from their claims, and its lemmas. test/run.stet repairs two built replicas, test/memory.stet does so with little memory, and test/full.stet refills a peer from a replica that's full. slow/full.stet does that with 1 GB and with over a million short rows, and the gate doesn't run it.
+In src/, `records`, `ranges` and `summaries` are the values, and `state` is the saved table. `sessions` has one side of a session, and `differences` chooses where to descend. `protocol` reads and words the lines, `talk` serves a connection, `repair` calls the peer, and `identity` lets it tell if that's itself. src/proofs/ has what follows from their claims, and its lemmas. test/run.stet repairs two built replicas, test/memory.stet does so with little memory, and test/full.stet refills a peer from a replica that's full. slow/full.stet does that with 1 GB and with over a million short rows, and the gate doesn't run it.

@@ -8,6 +8,7 @@ import system
 import tasks
 import server/listener
 import server/saved_state
+import ./identity { Identity, ThisReplica }
 import ./protocol { TableName }
 import ./state { database }
 import ./talk
@@ -26,7 +27,7 @@ fn main() {
   options = cli.read<Options>("replica")
   table_name = options.table_name.map(word => parse_table_name(word.text()))
   data: Path = options.data?.path() else "data"
-  with saved_state.Store = database.open_in(data) {
+  with saved_state.Store = database.open_in(data), ThisReplica = Identity() {
     database.upkeep().run(() => listen(options.listen, options.peer, table_name))
   }
 }

@@ -138,9 +138,16 @@ test "a bad --table is a usage error" {
   })
 }
 
+fn with_own_peer(peer: Str, name: Str, scene: fn()) {
+  flags: List<Text> = ["--listen", "127.0.0.1:8090", "--peer", peer]
+  scenarios.run(replica.main, autostart: false, () => {
+    scenarios.start(flags + table_flags(name))
+    scene()
+  })
+}
+
 test "a replica that calls itself says so" {
-  flags: [Str] = ["--listen", "127.0.0.1:8090", "--peer", each("127.0.0.1:8090", "localhost:8090")]
-  scenarios.run(replica.main, settings: flags, () => {
+  with_own_peer(each("127.0.0.1:8090", "localhost:8090"), each("", "orders"), () => {
     expect send("a", "PUT pear 1 green") == "OK 1"
     since = checkpoint()
     expect send("a", "REPAIR") == "ERR own_peer"
@@ -149,7 +156,7 @@ test "a replica that calls itself says so" {
   })
 }
 
-type SessionCount = Int where 0 <= it <= 6
+type SessionCount = Int where 0 <= it <= 7
 
 // The test forwards the call, as a proxy or a router would, so no address shows where it ends up.
 // Both replicas have the same name and records, and "a" is busy with other callers meanwhile.
@@ -181,3 +188,19 @@ test "a repair succeeds just when its call ends at another replica" (
 
 const matched_report =
   "OK compared=1 matched=1 unresolved=0 sent=0 received=0 corrected=0 peer_corrected=0"
+
+test "a replica that calls itself several times at once says so each time" {
+  with_own_peer("127.0.0.1:8090", "", () => {
+    replies = simulate(only: [], () => tasks.map_index(3, i => send("operator-{i}", "REPAIR")))
+    expect replies.all(reply => reply == "ERR own_peer")
+  })
+}
+
+test "replicas with the same records can be asked at once" {
+  with_named_pair("", "", () => {
+    expect send("a", "REPAIR") == fruit_report
+    sides = ["a", "b"]
+    replies = simulate(only: [], () => tasks.map(sides, side => send(side, "REPAIR")))
+    expect replies.all(reply => reply == matched_report)
+  })
+}

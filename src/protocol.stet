@@ -135,6 +135,12 @@ pub fn read_begin_reply(edit connection: Connection) -> Summary {
   required(summaries.parse(read_reply(edit connection)))
 }
 
+// Returns whether the other side is the replica whose own key this is.
+pub fn ask_if_own_key(edit connection: Connection, key: Str) -> Bool {
+  connection.send("GET {key}\n")
+  read_line(edit connection) == "ERR own_peer"
+}
+
 pub fn read_split_reply(edit connection: Connection) -> PartSummaries {
   parse_parts(read_reply(edit connection).split(' ').list())
 }

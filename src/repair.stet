@@ -5,6 +5,7 @@ import settings
 import server/listener { Connection }
 import server/saved_state
 import ./differences { Difference }
+import ./identity { ThisReplica }
 import ./protocol { TableName }
 import ./ranges { Range }
 import ./sessions { Session }
@@ -20,7 +21,7 @@ const splits_per_round = 64
 // `kind` is the word that the operator gets, and `why` is for the log.
 pub data Failure { kind: FailureKind = :peer_failed, why: LogLine }
 
-pub type FailureKind = peer_failed | wrong_table
+pub type FailureKind = peer_failed | wrong_table | own_peer
 
 // Runs a whole session with the peer, and returns the report. If it fails partway, the corrections
 // so far stay saved, and the next repair has less to do.
@@ -46,6 +47,9 @@ fn converse(edit connection: Connection, table_name: TableName?) -> Text {
 
   // No record moves until the peer has been told the table's name, and has accepted.
   claim before Session.new(_, _) { protocol.send_begin(_, _, table_name) returned _ }
+
+  // It only compares once it has ruled out that it's talking to itself.
+  claim before Session.new(_, _) { rule_out_self returned _ }
 
   // It never takes a second view of the table.
   claim saved_state.Database.state.calls.size <= 1
@@ -92,9 +96,33 @@ fn converse(edit connection: Connection, table_name: TableName?) -> Text {
 
 // Starts a session, and returns the peer's summary of its table.
 fn begin(edit connection: Connection, ours: Summary, table_name: TableName?) -> Summary {
+  earlier_begins = ThisReplica.begin_count()
   protocol.send_begin(edit connection, ours, table_name)
-  protocol.read_begin_reply(edit connection) catch protocol.Refused { word: "wrong_table" } {
-    fail Failure { kind: :wrong_table, why: "it has another table" }
+  theirs = protocol.read_begin_reply(edit connection) catch protocol.Refused(refused) {
+    if refused.word == "wrong_table" {
+      fail Failure { kind: :wrong_table, why: "it has another table" }
+    }
+
+    // This very repair may have taken the last of its sessions.
+    if refused.word == "busy" { rule_out_self(edit connection, earlier_begins) }
+    fail refused
+  }
+
+  rule_out_self(edit connection, earlier_begins)
+  theirs
+}
+
+// If this replica hasn't been sent a BEGIN since it sent its own, then another one answered, and
+// there's no need to ask.
+fn rule_out_self(edit connection: Connection, earlier_begins: Int) {
+  claim if succeeds {
+    (last ThisReplica.begin_count returned count and count == earlier_begins)
+      or (last ThisReplica.own_key returned key and protocol.ask_if_own_key(_, key) returned false)
+  }
+
+  if ThisReplica.begin_count() == earlier_begins { return }
+  if protocol.ask_if_own_key(edit connection, ThisReplica.own_key()) {
+    fail Failure { kind: :own_peer, why: "it is this replica" }
   }
 }
 

@@ -6,6 +6,7 @@ import tasks
 import server/listener { Connection }
 import server/saved_state
 import server/slots
+import ./identity { ThisReplica }
 import ./protocol { Request, TableName }
 import ./ranges { Range }
 import ./records { Record }
@@ -56,11 +57,14 @@ fn serve_requests(edit connection: Connection, peer: settings.Peer?, table_name:
 
   loop {
     reply = match next_request(edit connection) {
+      :get(key) if ThisReplica.is_own_key(key) => "ERR own_peer"
       :get(key) => look_up(key)
       :write(batch) => "OK {state.save(batch)}"
       :sum(range) => "OK {database.state().summary(range).text()}"
-      :begin(theirs, named) if named == table_name =>
+      :begin(theirs, named) if named == table_name => {
+        ThisReplica.count_begin()
         limit_session(() => serve_session(edit connection, theirs))
+      }
       :begin(_, named) => {
         Log.line("refused a session: the caller has another table, {named else "with no name"}")
         "ERR wrong_table"
@@ -138,6 +142,7 @@ fn serve_session(edit connection: Connection, theirs: Summary) -> Text {
       :step(:swap(chosen, incoming)) =>
         swap_records(edit connection, edit session, chosen, incoming)
       :step(:end) => return "OK {session.report_text()}"
+      :get(key) if ThisReplica.is_own_key(key) => connection.send("ERR own_peer\n")
       else => connection.send("ERR in_session\n")
     }
   }
