@@ -1,7 +1,7 @@
 # Notes
 
 ## Open questions
-None.
+- **Should a batch be smaller on a replica with only 128 MB?** Rule 9 has one known gap. After four full batches of 65,536-byte values, and some 280 more rows, the store takes 35 MB at once to rewrite its log. The replica then resets every request, including REPAIR, for about a minute. Nothing is lost, and a restart with the same memory hands everything over. After three such batches, it refused a write at 47% of its memory, which is short of the half that's promised. Neither was seen with batches of half that size, or with 160 MB. A limit in bytes on a batch would avoid it, but the limits on batches are to stay.
 
 ## Rules that must always hold
 1. The same records always give the same checksums, whatever order they arrived in.
