@@ -1,7 +1,7 @@
 # Notes
 
 ## Open questions
-- **Should a batch be smaller on a replica with only 128 MB?** Rule 9 has one known gap. After four full batches of 65,536-byte values, and some 280 more rows, the store takes 35 MB at once to rewrite its log. The replica then resets every request, including REPAIR, for about a minute. Nothing is lost, and a restart with the same memory hands everything over. After three such batches, it refused a write at 47% of its memory, which is short of the half that's promised. Neither was seen with batches of half that size, or with 160 MB. A limit in bytes on a batch would avoid it, but the limits on batches are to stay.
+There are none.
 
 ## Rules that must always hold
 1. The same records always give the same checksums, whatever order they arrived in.
@@ -12,8 +12,10 @@
 6. A write or a correction that was confirmed is never lost.
 7. The report says what was really compared, sent and corrected.
 8. No session or repair moves a record between replicas whose table names differ.
-9. A replica with 128 MB or more can hand all that it has confirmed to an empty peer that has room, whatever the size of the rows and whichever side calls, and also after a restart with the same memory.
+9. A replica with 128 MB or more can hand all that it has confirmed to an empty peer that has room, whatever the size of the rows and whichever side calls, and also after a restart with the same memory. Below 160 MB, that holds only if no batch was over 8 MB.
 10. REPAIR answers `OK` only after comparing with another replica.
+11. After a round, this replica and every peer listed as `OK` have the newest of all that any of them had when it began, whatever other rounds and writes go on.
+12. STATUS never flatters: all that this replica had confirmed `age` seconds ago has reached that peer, or something newer has.
 
 ## Other rules
 - A range is of the keys' hashes, so you can't repair just the keys from `a` to `f`.
@@ -29,12 +31,17 @@
 - A swap with a record from outside its ranges saves nothing. The server answers `ERR malformed`, and a REPAIR whose peer sent one fails with `ERR peer_failed`.
 - A build from before `--table` counts as unnamed, and doesn't know the word `wrong_table`. So a REPAIR between it and a named replica moves nothing, but gives `ERR peer_failed`, whichever calls.
 - A BEGIN inside a session gets `ERR in_session`, whichever table it names.
-- A replica that has no room for another connection can't take its own call, so its REPAIR gives `ERR peer_failed` and not `ERR own_peer`.
-- A repair runs only when someone asks for it.
-- A session is cut off after 30 minutes. A REPAIR counts as a session on both sides.
+- A replica that has no room for another connection can't take its own call, so its REPAIR gives `ERR peer_failed` and not `ERR own_peer`, and its round is `INCOMPLETE`.
+- Without `--every`, a repair runs only when someone asks for it.
+- A round calls a peer again if a later peer's first call succeeded, and this replica's table changed between the start of that peer's first call and the end of all the first calls. So a set that's in step gets one call each.
+- What a failed call had already brought in may only reach the other peers in the next round.
+- Rounds that are waiting run in the order that they were asked for, scheduled or not.
+- Once a replica is told to stop, a round starts no more calls. A peer that was still due one is listed as `ERR peer_failed`.
+- `busy` in a round or in STATUS means that this replica had eight sessions running. A peer that's busy gives `peer_failed`, as it does to REPAIR.
+- A session is cut off after 30 minutes. A REPAIR, or one call of a round, counts as a session on both sides.
 - A connection is closed if it's silent for 60 s. REPAIR gives up on a peer that's silent for 30 s, or that it can't reach in 10 s.
 - There's room for one connection for each 34 MB of memory, whether it's idle or not: 7 in 256 MB, and 31 in 1 GB.
-- The whole table has to fit in memory. Once three quarters of that is in use, a write or a correction that adds data gets `ERR not_saved`. By then, values of 16,000 bytes or more take at least half of it.
+- The whole table has to fit in memory. Once three quarters of that is in use, a write or a correction that adds data gets `ERR not_saved`. By then, values of 16,000 bytes or more take at least half of it. Below 160 MB, that holds only if no batch was over 8 MB.
 - To take in a full batch, a replica needs about 50 MB to spare, so one with 64 MB can't be filled with the largest rows.
 - A session keeps the records that are replaced during it in memory. So a stale replica that's short of memory may need several repairs.
-- A request that runs out of memory has its connection reset, with no reply. That includes a REPAIR.
+- A request that runs out of memory has its connection reset, with no reply. That includes a REPAIR. If one call of a round runs out, that peer is listed as `ERR peer_failed` and the round goes on. STATUS gives `last=peer_failed` for either.

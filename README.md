@@ -20,6 +20,8 @@ Give each table a name with `--table NAME`, so that a mistyped `--peer` can't mi
 
 There's no sign-in or encryption, so listen only on a network that you trust.
 
+A replica with 128 MB or more still hands over all that it has confirmed when it's full, and large values take at least half of its memory by then. Below 160 MB, those promises hold only if no batch was over 8 MB. After larger ones it may refuse writes sooner, or stall and reset every request for about a minute. Nothing is lost, and a restart clears the stall.
+
 With a million short rows over loopback, a repair took 4 ms when five rows differed, 7 s to fill an empty replica, and 37 s when every row differed.
 
 ## The protocol
@@ -79,7 +81,7 @@ The proofs take the store and SHA-256 libraries on trust. Those about a table or
 | No record moves between tables whose names differ | A session is only served after a BEGIN that was read as having this replica's name, or none if it has none. A REPAIR gives this replica's name, and only starts its session once the peer has accepted a BEGIN. | How the name is written and read, on the command line and in BEGIN, and that records only move in a session. |
 | REPAIR only reports on another replica | It only compares after a check, which passes if its count of BEGINs is unchanged, or the peer didn't know its own key. | That each BEGIN is counted and the key is recognized, so that the check catches the replica itself, and no other. |
 
-GET's answer, the limits on sessions and on silence, and the memory that a repair needs are only tested. So is the rule that a full replica with 128 MB or more can refill its peer, and NOTES.md has a known gap in it. In src/wire.tests, a referee checks every line of real repairs, and both reports, against plain copies of the tables. Those have up to 1,000 keys, go down to the last digit, and take writes on either side at each round.
+GET's answer, the limits on sessions and on silence, and the memory that a repair needs are only tested. So is the rule that a full replica with 128 MB or more can refill its peer. In src/wire.tests, a referee checks every line of real repairs, and both reports, against plain copies of the tables. Those have up to 1,000 keys, go down to the last digit, and take writes on either side at each round.
 
 Two different ranges can have the same checksum by chance, about once in 2^64 comparisons. A hostile writer can arrange that in seconds, and the difference would then be missed.
 
