@@ -16,6 +16,8 @@ Build it with `stet build`. Then, in bash, start two replicas, let them drift ap
     ask 7001 'GET pear' 2 # OK 1, and then DEL pear 2
     kill $(jobs -p)
 
+`--peer` may be given up to eight times, and a peer is known by its text, exactly as given. The list may include the replica itself, so every machine can have the same one.
+
 Give each table a name with `--table NAME`, so that a mistyped `--peer` can't mix two of them. A name has 1 to 64 ASCII letters, digits, `-`, `_` or `.`, and case matters. Two replicas only repair each other if their names are equal, or neither has one. The name isn't saved, so a folder can be opened under any name, or none.
 
 There's no sign-in or encryption, so listen only on a network that you trust.
@@ -39,7 +41,7 @@ Requests and replies are lines of UTF-8, with one space between words.
 | `BATCH n`, and n records | The same for up to 256, in one change | `OK` and how many were kept |
 | `GET key` | Reads the key's record | a listing of 0 or 1 |
 | `SUM range` | Reads the range's summary | `OK summary` |
-| `REPAIR` | Calls `--peer`, and runs a session that repairs both | `OK report peer_corrected=n` |
+| `REPAIR peer` | Calls that peer, and runs a session that repairs both. With just one peer, `REPAIR` alone will do | `OK report peer_corrected=n` |
 | `BEGIN summary`, or from a named caller `BEGIN summary name` | Starts a session on the table as it is now, and compares `*` | `OK summary` |
 
 In a session, a range that's found to differ is **open** until it's split or swapped. The caller sends its own summaries and records, and gets the server's.
@@ -59,8 +61,9 @@ A **report** counts the ranges that were `compared`, that `matched` and that are
 | `no_session`, `in_session` | The request belongs in the other of the two tables above |
 | `busy` | Eight sessions are running. Or there's no room for the connection, which is then closed |
 | `wrong_table` | The two sides' table names differ, in a BEGIN or a REPAIR. No session has begun |
-| `own_peer` | `--peer` leads back to this replica |
-| `no_peer`, `peer_failed` | There's no `--peer`, or the repair didn't finish and the log says why |
+| `no_peer`, `which_peer` | There's no such `--peer`, or there are several and REPAIR named none |
+| `own_peer` | The peer leads back to this replica |
+| `peer_failed` | The repair didn't finish, and the log says why |
 | `malformed` | It isn't a valid request. The connection is closed |
 | `not_saved`, `unsure` | The write wasn't saved, or may have been. It's safe to repeat. The connection is closed |
 

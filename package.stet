@@ -5,5 +5,5 @@ limits src/main.stet
   may listen on $--listen
   may read $BACKUP_SENT
   may edit $--data, data
-  may connect to $--peer
+  may connect to each $--peer
   nobody may use saved_state.Tx.skip_proof

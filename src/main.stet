@@ -1,4 +1,4 @@
-// replica --listen HOST:PORT [--data DIR] [--peer HOST:PORT] [--table NAME]
+// replica --listen HOST:PORT [--data DIR] [--peer HOST:PORT]... [--table NAME]
 //
 // One copy of a table, which a peer can compare with its own and repair (see README.md).
 import cli
@@ -9,6 +9,7 @@ import tasks
 import server/listener
 import server/saved_state
 import ./identity { Identity, ThisReplica }
+import ./peers { Peer }
 import ./protocol { TableName }
 import ./state { database }
 import ./talk
@@ -16,20 +17,40 @@ import ./talk
 data Options {
   listen: net.Address,       // where clients and peers connect
   data: cli.File?,           // the folder that holds the table (data by default)
-  peer: settings.Peer?,      // the replica that a REPAIR request calls
+  peer: List<cli.Setting>,   // a replica that this one may call (up to 8)
   table_name: cli.AnyText?,  // the table's name, which a peer has to share
 }
 
-Options is cli.Cli { table_name as "--table NAME" }
+Options is cli.Cli { peer as "--peer HOST:PORT", table_name as "--table NAME" }
 
 fn main() {
   system.private_file_modes()  // so that this machine's other users can't read what it saves
   options = cli.read<Options>("replica")
+  listed = parse_peers(options.peer)
   table_name = options.table_name.map(word => parse_table_name(word.text()))
   data: Path = options.data?.path() else "data"
   with saved_state.Store = database.open_in(data), ThisReplica = Identity() {
-    database.upkeep().run(() => listen(options.listen, options.peer, table_name))
+    database.upkeep().run(() => listen(options.listen, listed, table_name))
   }
+}
+
+fn parse_peers(given: [cli.Setting]) -> List<Peer> {
+  if given.size > peers.max_peers {
+    fail cli.invalid("replica", "--peer may be given up to 8 times")
+  }
+
+  var listed = List<Peer>()
+  for word in given {
+    address = settings.parse_peer(word.setting())
+      else fail cli.invalid("replica", "--peer has to be HOST:PORT, with both parts")
+    if listed.any(peer => peer.name == word.text()) {
+      fail cli.invalid("replica", "the same --peer is given twice")
+    }
+
+    listed.push(Peer { name: word.text(), address })
+  }
+
+  listed
 }
 
 fn parse_table_name(word: Str) -> TableName {
@@ -37,13 +58,13 @@ fn parse_table_name(word: Str) -> TableName {
     else fail cli.invalid("replica", "--table takes 1 to 64 ASCII letters, digits, -, _ or .")
 }
 
-fn listen(address: net.Address, peer: settings.Peer?, table_name: TableName?) {
+fn listen(address: net.Address, listed: [Peer], table_name: TableName?) {
   has_listened = listener.serve(
     address.host,
     address.port,
     talk.options,
     port => Console.line("listening on {address.line_with_port(port)}"),
-    connection => talk.handle_connection(edit connection, peer, table_name),
+    connection => talk.handle_connection(edit connection, listed, table_name),
     talk.send_goodbye,
   )
   if not has_listened { tasks.quit(1) }

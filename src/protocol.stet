@@ -27,7 +27,7 @@ pub type Request =
   | sum(Range)
   | begin(Summary, TableName?)
   | step(Step)
-  | repair
+  | repair(peer: Text?)
 
 // A request that's made inside a session.
 pub type Step = split(Range, PartSummaries) | swap(List<Range>, List<Record>) | end
@@ -53,7 +53,8 @@ pub fn read_request(edit connection: Connection) -> Request {
       :step(:swap(chosen, read_records_in(edit connection, count, chosen)))
     }
     ["END"] => :step(:end)
-    ["REPAIR"] => :repair
+    ["REPAIR"] => :repair(none)
+    ["REPAIR", peer] if peer != "" => :repair(peer)
     else => fail Malformed {}
   }
 }

@@ -1,12 +1,12 @@
 // Handles one connection. A write gets its reply only once it's on disk.
 import error
 import net
-import settings
 import tasks
 import server/listener { Connection }
 import server/saved_state
 import server/slots
 import ./identity { ThisReplica }
+import ./peers { Peer }
 import ./protocol { Request, TableName }
 import ./ranges { Range }
 import ./records { Record }
@@ -27,12 +27,8 @@ pub const options: listener.Options = listener.Options {
   shutdown_timeout: 4s,
 }
 
-pub fn handle_connection(
-  edit connection: Connection,
-  peer: settings.Peer?,
-  table_name: TableName?,
-) {
-  serve_requests(edit connection, peer, table_name) catch e {
+pub fn handle_connection(edit connection: Connection, listed: [Peer], table_name: TableName?) {
+  serve_requests(edit connection, listed, table_name) catch e {
     match e {
       listener.EndReason(reason) => fail reason
 
@@ -46,7 +42,7 @@ pub fn handle_connection(
   }
 }
 
-fn serve_requests(edit connection: Connection, peer: settings.Peer?, table_name: TableName?) {
+fn serve_requests(edit connection: Connection, listed: [Peer], table_name: TableName?) {
   // A session begins with the summary that the peer sent, and only if it named this very table.
   claim before serve_session(_, compared) {
     last next_request returned request and request == :begin(compared, table_name)
@@ -70,9 +66,9 @@ fn serve_requests(edit connection: Connection, peer: settings.Peer?, table_name:
         "ERR wrong_table"
       }
       :step(_) => "ERR no_session"
-      :repair => {
+      :repair(name) => {
         connection.flush()  // Earlier replies shouldn't wait for the whole repair.
-        call_peer(peer, table_name)
+        call_peer(listed, name, table_name)
       }
     }
 
@@ -94,10 +90,10 @@ fn limit_session<E>(run: fn() -> Text fails E) -> Text fails E {
   slots.try_run(session_slots, "", () => tasks.limit_waits(max_session_time, run)) else "ERR busy"
 }
 
-fn call_peer(peer: settings.Peer?, table_name: TableName?) -> Text {
-  address = peer else return "ERR no_peer"
-  limit_session(() => "OK {repair.run(address, table_name)}") catch repair.Failure(failure) {
-    Log.line("can't finish a repair with the peer: {failure.why}")
+fn call_peer(listed: [Peer], name: Text?, table_name: TableName?) -> Text {
+  peer = peers.choose(listed, name) catch unchosen { return "ERR {unchosen.name}" }
+  limit_session(() => "OK {repair.run(peer.address, table_name)}") catch repair.Failure(failure) {
+    Log.line("can't finish a repair with the peer: {failure.why} (--peer {peer.name})")
     "ERR {failure.kind.name}"
   }
 }

@@ -1,0 +1,39 @@
+// Helpers for scenes with three replicas, A, B and C, which each have all three as their peers.
+import net
+import server/scenarios { becomes_true, connect_to, start_command, HostProcess }
+import ./main as replica
+import ./scenes { load }
+
+pub table Member | port: net.Port | address: Str {
+  a              | 7001           | "127.0.0.1:7001"
+  b              | 7002           | "127.0.0.1:7002"
+  c              | 7003           | "127.0.0.1:7003"
+}
+
+pub const all_three = "--peer 127.0.0.1:7001 --peer 127.0.0.1:7002 --peer 127.0.0.1:7003"
+
+pub fn with_no_replicas(scene: fn()) { scenarios.run(replica.main, autostart: false, scene) }
+
+// Starts it on its own folder, and points the connection that has its name at it.
+pub fn Member.start(self, flags: Str = all_three) -> HostProcess {
+  process = start_command("--listen {@address} --data {@name} {flags}")
+  expect becomes_true(5s, () => process.stdout().contains("listening on"))
+  connect_to(@name, @port)
+  process
+}
+
+pub fn Member.start_with_fruit(self, flags: Str = all_three) -> HostProcess {
+  process = @start(flags)
+  load(@name, match self {
+    :a => ["PUT pear 1 green"]
+    :b => ["PUT plum 1 ripe"]
+    :c => ["DEL pear 2", "PUT fig 1 dry"]
+  })
+
+  process
+}
+
+pub fn stop(process: HostProcess) {
+  process.signal(:term)
+  expect process.wait_for_exit(5s) == 0
+}
