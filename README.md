@@ -42,7 +42,10 @@ Requests and replies are lines of UTF-8, with one space between words.
 | `GET key` | Reads the key's record | a listing of 0 or 1 |
 | `SUM range` | Reads the range's summary | `OK summary` |
 | `REPAIR peer` | Calls that peer, and runs a session that repairs both. With just one peer, `REPAIR` alone will do | `OK report peer_corrected=n` |
+| `STATUS` | Says how the calls to each peer went | `OK n`, and `peer last=word age=seconds` for each |
 | `BEGIN summary`, or from a named caller `BEGIN summary name` | Starts a session on the table as it is now, and compares `*` | `OK summary` |
+
+STATUS lists the peers in order, and covers the calls that this replica has made since it started. `last` is `ok` or the error's word, for the call that ended last, or `none`. `age` is the time since the start of the most recently started call that succeeded, rounded up, or `never`. So all that this replica had confirmed that long ago has reached the peer, or something newer has.
 
 In a session, a range that's found to differ is **open** until it's split or swapped. The caller sends its own summaries and records, and gets the server's.
 

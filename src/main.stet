@@ -12,6 +12,7 @@ import ./identity { Identity, ThisReplica }
 import ./peers { Peer }
 import ./protocol { TableName }
 import ./state { database }
+import ./status { CallHistory, Status }
 import ./talk
 
 data Options {
@@ -29,7 +30,9 @@ fn main() {
   listed = parse_peers(options.peer)
   table_name = options.table_name.map(word => parse_table_name(word.text()))
   data: Path = options.data?.path() else "data"
-  with saved_state.Store = database.open_in(data), ThisReplica = Identity() {
+  with saved_state.Store = database.open_in(data),
+      ThisReplica = Identity(),
+      Status = CallHistory() {
     database.upkeep().run(() => listen(options.listen, listed, table_name))
   }
 }

@@ -28,6 +28,7 @@ pub type Request =
   | begin(Summary, TableName?)
   | step(Step)
   | repair(peer: Text?)
+  | status
 
 // A request that's made inside a session.
 pub type Step = split(Range, PartSummaries) | swap(List<Range>, List<Record>) | end
@@ -55,6 +56,7 @@ pub fn read_request(edit connection: Connection) -> Request {
     ["END"] => :step(:end)
     ["REPAIR"] => :repair(none)
     ["REPAIR", peer] if peer != "" => :repair(peer)
+    ["STATUS"] => :status
     else => fail Malformed {}
   }
 }

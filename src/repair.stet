@@ -21,7 +21,7 @@ const splits_per_round = 64
 // `kind` is the word that the operator gets, and `why` is for the log.
 pub data Failure { kind: FailureKind = :peer_failed, why: LogLine }
 
-pub type FailureKind = peer_failed | wrong_table | own_peer
+pub type FailureKind = peer_failed | wrong_table | own_peer | busy | not_saved | unsure
 
 // Runs a whole session with the peer, and returns the report. If it fails partway, the corrections
 // so far stay saved, and the next repair has less to do.
@@ -34,7 +34,10 @@ pub fn run(peer: settings.Peer, table_name: TableName?) -> Text {
       protocol.Refused(refused) => fail Failure { why: "it answered ERR {refused.word}" }
       protocol.Malformed(_) | sessions.Refusal(_) => fail Failure { why: "it broke the protocol" }
       Failure(failure) => fail failure
-      error.Error(not_saved) => fail not_saved
+      error.Error(cause) => fail Failure {
+        kind: if cause.had_no_effect() { :not_saved } else { :unsure },
+        why: "can't save a change: {cause}",
+      }
     }
   }
 }

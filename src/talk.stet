@@ -1,25 +1,22 @@
 // Handles one connection. A write gets its reply only once it's on disk.
 import error
 import net
-import tasks
 import server/listener { Connection }
 import server/saved_state
-import server/slots
+import ./calls
 import ./identity { ThisReplica }
 import ./peers { Peer }
 import ./protocol { Request, TableName }
 import ./ranges { Range }
 import ./records { Record }
 import ./repair
+import ./session_limit
 import ./sessions { Session }
 import ./state { database }
+import ./status { Status }
 import ./summaries { PartSummaries, Summary }
 
 const max_batch_bytes = records.max_batch_size * protocol.max_line_size
-
-// A session's view keeps replaced records in memory, so sessions are limited in number and length.
-const session_slots = slots.Limit { name: "sessions", max_per_key: 8 }
-const max_session_time = 30m
 
 // A request has no time limit of its own, since a full batch can take minutes on a slow link.
 pub const options: listener.Options = listener.Options {
@@ -34,6 +31,7 @@ pub fn handle_connection(edit connection: Connection, listed: [Peer], table_name
 
       // The client may be speaking another protocol, so its later lines mustn't run as commands.
       protocol.Malformed(_) => connection.send("ERR malformed\n")
+      repair.FailureKind(kind) => connection.send("ERR {kind.name}\n")
       error.Error(failure) => {
         Log.line("can't save a change: {failure}")
         connection.send(if failure.had_no_effect() { "ERR not_saved\n" } else { "ERR unsure\n" })
@@ -59,7 +57,7 @@ fn serve_requests(edit connection: Connection, listed: [Peer], table_name: Table
       :sum(range) => "OK {database.state().summary(range).text()}"
       :begin(theirs, named) if named == table_name => {
         ThisReplica.count_begin()
-        limit_session(() => serve_session(edit connection, theirs))
+        session_limit.try_run(() => serve_session(edit connection, theirs)) else "ERR busy"
       }
       :begin(_, named) => {
         Log.line("refused a session: the caller has another table, {named else "with no name"}")
@@ -70,6 +68,7 @@ fn serve_requests(edit connection: Connection, listed: [Peer], table_name: Table
         connection.flush()  // Earlier replies shouldn't wait for the whole repair.
         call_peer(listed, name, table_name)
       }
+      :status => status_text(listed)
     }
 
     connection.send("{reply}\n")
@@ -86,16 +85,21 @@ fn look_up(key: Str) -> Text {
   "OK 1\n{record.line()}"
 }
 
-fn limit_session<E>(run: fn() -> Text fails E) -> Text fails E {
-  slots.try_run(session_slots, "", () => tasks.limit_waits(max_session_time, run)) else "ERR busy"
-}
-
 fn call_peer(listed: [Peer], name: Text?, table_name: TableName?) -> Text {
   peer = peers.choose(listed, name) catch unchosen { return "ERR {unchosen.name}" }
-  limit_session(() => "OK {repair.run(peer.address, table_name)}") catch repair.Failure(failure) {
-    Log.line("can't finish a repair with the peer: {failure.why} (--peer {peer.name})")
-    "ERR {failure.kind.name}"
+  "OK {calls.call(peer, table_name)}" catch kind {
+    if kind is :not_saved | :unsure { fail kind }  // These close the connection, as after a write.
+    "ERR {kind.name}"
   }
+}
+
+fn status_text(listed: [Peer]) -> Text {
+  var text = "OK {listed.size}"
+  for peer in listed {
+    text.add("\n{peer.name} {Status.standing(peer.name).text(now: Clock.monotonic())}")
+  }
+
+  text
 }
 
 // Replies to BEGIN and to the steps after it, and returns the reply to END.

@@ -2,7 +2,7 @@
 import net
 import server/scenarios { becomes_true, connect_to, start_command, HostProcess }
 import ./main as replica
-import ./scenes { load }
+import ./scenes { load, send }
 
 pub table Member | port: net.Port | address: Str {
   a              | 7001           | "127.0.0.1:7001"
@@ -33,7 +33,20 @@ pub fn Member.start_with_fruit(self, flags: Str = all_three) -> HostProcess {
   process
 }
 
+// Writes a reply as the ticket does, with letters for the addresses and slashes between the lines.
+pub fn in_short(reply: Str) -> Text {
+  var text = reply.replace("\n", " / ")
+  for member in Member.all {
+    text = text.replace(member.address, member.name.upper_ascii())
+  }
+
+  text
+}
+
+pub fn ask(connection: Str, request: Str) -> Text { in_short(send(connection, request)) }
+
+// It's a kill, since in a scene one replica's shutdown also ends the others' idle connections.
 pub fn stop(process: HostProcess) {
-  process.signal(:term)
-  expect process.wait_for_exit(5s) == 0
+  process.signal(:kill)
+  expect process.wait_for_exit(5s) is not none
 }

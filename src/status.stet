@@ -1,0 +1,44 @@
+// How this run's calls to each peer went, for STATUS. None of it is saved.
+import ./repair { FailureKind }
+
+pub shared port Status = CallHistory { note_success, note_failure, standing }
+
+pub type CallHistory { standings: Map<Text, Standing> = Map() }
+
+pub data Standing {
+  last: LastCall = :none_yet,
+  latest_start: MonotonicTime? = none,  // among the calls that succeeded
+}
+
+pub type LastCall = none_yet | ok | failed(FailureKind)
+
+pub fn CallHistory.new() -> CallHistory { CallHistory {} }
+
+pub fn CallHistory.standing(self, peer: Str) -> Standing { @standings.get(peer) else Standing {} }
+
+// Calls may overlap, so the one that ends last needn't have started last.
+pub fn CallHistory.note_success(edit self, peer: Str, started: MonotonicTime) {
+  earlier = @standing(peer).latest_start else started
+  @standings[peer] = Standing { last: :ok, latest_start: max(earlier, started) }
+}
+
+pub fn CallHistory.note_failure(edit self, peer: Str, kind: FailureKind) {
+  @standings[peer] = Standing { ..@standing(peer), last: :failed(kind) }
+}
+
+// In whole seconds. Rounding down would vouch for writes that came after the call began.
+fn Standing.age(self, now: MonotonicTime) -> Int? {
+  started = try @latest_start
+  (now - started).micros().ceil_div(1_000_000)
+}
+
+pub fn Standing.text(self, now: MonotonicTime) -> Text {
+  last: Str = match @last {
+    :none_yet => "none"
+    :ok => "ok"
+    :failed(kind) => kind.name
+  }
+
+  age: Text = if @age(now) is some(seconds) { "{seconds}" } else { "never" }
+  "last={last} age={age}"
+}
