@@ -3,6 +3,7 @@
 // One copy of a table, which a peer can compare with its own and repair (see README.md).
 import cli
 import net
+import semaphore
 import settings
 import system
 import tasks
@@ -11,6 +12,7 @@ import server/saved_state
 import ./identity { Identity, ThisReplica }
 import ./peers { Peer }
 import ./protocol { TableName }
+import ./rounds { RoundTurn }
 import ./state { database }
 import ./status { CallHistory, Status }
 import ./talk
@@ -32,7 +34,8 @@ fn main() {
   data: Path = options.data?.path() else "data"
   with saved_state.Store = database.open_in(data),
       ThisReplica = Identity(),
-      Status = CallHistory() {
+      Status = CallHistory(),
+      RoundTurn = semaphore.Semaphore(1) {
     database.upkeep().run(() => listen(options.listen, listed, table_name))
   }
 }

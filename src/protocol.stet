@@ -28,6 +28,7 @@ pub type Request =
   | begin(Summary, TableName?)
   | step(Step)
   | repair(peer: Text?)
+  | sync
   | status
 
 // A request that's made inside a session.
@@ -56,6 +57,7 @@ pub fn read_request(edit connection: Connection) -> Request {
     ["END"] => :step(:end)
     ["REPAIR"] => :repair(none)
     ["REPAIR", peer] if peer != "" => :repair(peer)
+    ["SYNC"] => :sync
     ["STATUS"] => :status
     else => fail Malformed {}
   }

@@ -23,9 +23,12 @@ pub data Failure { kind: FailureKind = :peer_failed, why: LogLine }
 
 pub type FailureKind = peer_failed | wrong_table | own_peer | busy | not_saved | unsure
 
+// `text` is the whole report, as REPAIR gives it.
+pub data Finished { text: Text, corrected: Int, peer_corrected: Int }
+
 // Runs a whole session with the peer, and returns the report. If it fails partway, the corrections
 // so far stay saved, and the next repair has less to do.
-pub fn run(peer: settings.Peer, table_name: TableName?) -> Text {
+pub fn run(peer: settings.Peer, table_name: TableName?) -> Finished {
   socket = net.connect(peer.host, peer.port) catch e { fail Failure { why: "{e}" } }
   var connection = listener.wrap_outgoing(socket.id(), reply_timeout)
   converse(edit connection, table_name) catch e {
@@ -42,7 +45,7 @@ pub fn run(peer: settings.Peer, table_name: TableName?) -> Text {
   }
 }
 
-fn converse(edit connection: Connection, table_name: TableName?) -> Text {
+fn converse(edit connection: Connection, table_name: TableName?) -> Finished {
   // Whatever the peer answers, a repair that reports has left no range open.
   claim before Session.report_text(finished) {
     every range: Range { not finished.is_open(range) }
@@ -94,7 +97,9 @@ fn converse(edit connection: Connection, table_name: TableName?) -> Text {
   descend(edit connection, edit session, differences.among([ranges.root], [ours], [theirs]))
 
   connection.send("END\n")
-  "{session.report_text()} peer_corrected={protocol.read_end_reply(edit connection)}"
+  peer_corrected = protocol.read_end_reply(edit connection)
+  text = "{session.report_text()} peer_corrected={peer_corrected}"
+  Finished { text, corrected: session.report.corrected, peer_corrected }
 }
 
 // Starts a session, and returns the peer's summary of its table.

@@ -10,6 +10,7 @@ import ./protocol { Request, TableName }
 import ./ranges { Range }
 import ./records { Record }
 import ./repair
+import ./rounds
 import ./session_limit
 import ./sessions { Session }
 import ./state { database }
@@ -68,6 +69,11 @@ fn serve_requests(edit connection: Connection, listed: [Peer], table_name: Table
         connection.flush()  // Earlier replies shouldn't wait for the whole repair.
         call_peer(listed, name, table_name)
       }
+      :sync if listed.is_empty() => "ERR no_peer"
+      :sync => {
+        connection.flush()
+        rounds.reply(listed, rounds.run(listed, table_name))
+      }
       :status => status_text(listed)
     }
 
@@ -87,7 +93,7 @@ fn look_up(key: Str) -> Text {
 
 fn call_peer(listed: [Peer], name: Text?, table_name: TableName?) -> Text {
   peer = peers.choose(listed, name) catch unchosen { return "ERR {unchosen.name}" }
-  "OK {calls.call(peer, table_name)}" catch kind {
+  "OK {calls.call(peer, table_name).text}" catch kind {
     if kind is :not_saved | :unsure { fail kind }  // These close the connection, as after a write.
     "ERR {kind.name}"
   }

@@ -12,6 +12,8 @@ pub table Member | port: net.Port | address: Str {
 
 pub const all_three = "--peer 127.0.0.1:7001 --peer 127.0.0.1:7002 --peer 127.0.0.1:7003"
 
+pub const merged_sum = "OK 3:9c62c0d6dc93bac7"  // once they have all the fruit
+
 pub fn with_no_replicas(scene: fn()) { scenarios.run(replica.main, autostart: false, scene) }
 
 // Starts it on its own folder, and points the connection that has its name at it.
@@ -32,6 +34,8 @@ pub fn Member.start_with_fruit(self, flags: Str = all_three) -> HostProcess {
 
   process
 }
+
+pub fn sums() -> List<Text> { Member.all.map(member => send(member.name, "SUM *")) }
 
 // Writes a reply as the ticket does, with letters for the addresses and slashes between the lines.
 pub fn in_short(reply: Str) -> Text {
