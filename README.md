@@ -16,7 +16,9 @@ Build it with `stet build`. Then, in bash, start two replicas, let them drift ap
     ask 7001 'GET pear' 2 # OK 1, and then DEL pear 2
     kill $(jobs -p)
 
-`--peer` may be given up to eight times, and a peer is known by its text, exactly as given. The list may include the replica itself, so every machine can have the same one.
+`--peer` may be given up to eight times, and a peer is known by its text, exactly as given. The list may include the replica itself, so every machine can have the same one. `SYNC` then runs a round, which brings them all into step.
+
+With `--every SECONDS`, from 1 to 86,400, a round starts as soon as the replica listens, and another that long after each such round ends. It needs a peer. A round that fails doesn't stop the schedule, so watch the log, or ask `STATUS` which peer is behind.
 
 Give each table a name with `--table NAME`, so that a mistyped `--peer` can't mix two of them. A name has 1 to 64 ASCII letters, digits, `-`, `_` or `.`, and case matters. Two replicas only repair each other if their names are equal, or neither has one. The name isn't saved, so a folder can be opened under any name, or none.
 

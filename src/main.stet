@@ -1,4 +1,4 @@
-// replica --listen HOST:PORT [--data DIR] [--peer HOST:PORT]... [--table NAME]
+// replica --listen HOST:PORT [--data DIR] [--peer HOST:PORT]... [--table NAME] [--every SECONDS]
 //
 // One copy of a table, which a peer can compare with its own and repair (see README.md).
 import cli
@@ -13,6 +13,7 @@ import ./identity { Identity, ThisReplica }
 import ./peers { Peer }
 import ./protocol { TableName }
 import ./rounds { RoundTurn }
+import ./schedule
 import ./state { database }
 import ./status { CallHistory, Status }
 import ./talk
@@ -22,21 +23,29 @@ data Options {
   data: cli.File?,           // the folder that holds the table (data by default)
   peer: List<cli.Setting>,   // a replica that this one may call (up to 8)
   table_name: cli.AnyText?,  // the table's name, which a peer has to share
+  pause: cli.AnyText?,       // run rounds unasked, this many seconds apart (1 to 86400)
 }
 
-Options is cli.Cli { peer as "--peer HOST:PORT", table_name as "--table NAME" }
+Options is cli.Cli {
+  peer as "--peer HOST:PORT", table_name as "--table NAME", pause as "--every SECONDS"
+}
 
 fn main() {
   system.private_file_modes()  // so that this machine's other users can't read what it saves
   options = cli.read<Options>("replica")
   listed = parse_peers(options.peer)
   table_name = options.table_name.map(word => parse_table_name(word.text()))
+  pause = options.pause.map(word => parse_pause(word.text()))
+  if pause is not none and listed.is_empty() {
+    fail cli.invalid("replica", "--every needs a --peer")
+  }
+
   data: Path = options.data?.path() else "data"
   with saved_state.Store = database.open_in(data),
       ThisReplica = Identity(),
       Status = CallHistory(),
       RoundTurn = semaphore.Semaphore(1) {
-    database.upkeep().run(() => listen(options.listen, listed, table_name))
+    database.upkeep().run(() => listen(options.listen, listed, table_name, pause))
   }
 }
 
@@ -64,7 +73,12 @@ fn parse_table_name(word: Str) -> TableName {
     else fail cli.invalid("replica", "--table takes 1 to 64 ASCII letters, digits, -, _ or .")
 }
 
-fn listen(address: net.Address, listed: [Peer], table_name: TableName?) {
+fn parse_pause(word: Str) -> Duration {
+  schedule.parse_pause(word)
+    else fail cli.invalid("replica", "--every takes a whole number of seconds, from 1 to 86400")
+}
+
+fn listen(address: net.Address, listed: [Peer], table_name: TableName?, pause: Duration?) {
   has_listened = listener.serve(
     address.host,
     address.port,
@@ -72,6 +86,9 @@ fn listen(address: net.Address, listed: [Peer], table_name: TableName?) {
     port => Console.line("listening on {address.line_with_port(port)}"),
     connection => talk.handle_connection(edit connection, listed, table_name),
     talk.send_goodbye,
+    background: () => {
+      if pause is some(time) { schedule.run(time, listed, table_name) }
+    },
   )
   if not has_listened { tasks.quit(1) }
 }
