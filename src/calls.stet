@@ -10,10 +10,19 @@ unique type Unfinished { peer: Text } cleanup Status.note_failure(peer, :peer_fa
 
 // Repairs this replica and the peer, and returns the report.
 pub fn call(peer: Peer, table_name: TableName?) -> Finished {
-  unfinished = Unfinished { peer: peer.name }
+  // A success is only noted for this peer, after a whole repair with it.
+  claim before Status.note_success(name, _) {
+    name == peer.name and repair.run(peer.address, table_name) returned _
+  }
 
-  // This has to be read before the repair takes its view, which has all that's confirmed by then.
-  started = Clock.monotonic()
+  claim if succeeds { Status.note_success called }
+
+  // The time that's noted is from before the repair took its view of all that was confirmed.
+  claim before start_time() { repair.run never called }
+  claim before Status.note_success(_, noted) { last start_time returned time and noted == time }
+
+  unfinished = Unfinished { peer: peer.name }
+  started = start_time()
   report = repair_if_free(peer, table_name) catch failure {
     unfinished.cancel_cleanup()
     Status.note_failure(peer.name, failure.kind)
@@ -25,6 +34,9 @@ pub fn call(peer: Peer, table_name: TableName?) -> Finished {
   Status.note_success(peer.name, started)
   report
 }
+
+// It has a name so that claims can tell it from the libraries' readings of the clock.
+fn start_time() -> MonotonicTime { Clock.monotonic() }
 
 fn repair_if_free(peer: Peer, table_name: TableName?) -> Finished {
   session_limit.try_run(() => repair.run(peer.address, table_name))
