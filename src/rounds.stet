@@ -7,9 +7,12 @@ import ./calls
 import ./peers { Peer }
 import ./protocol { TableName }
 import ./ranges
+import ./records { Record }
 import ./repair { FailureKind }
-import ./state { database }
+import ./state { database, State }
 import ./summaries { Summary }
+
+part proofs/rounds
 
 // It has one permit, which the running round holds.
 pub shared port RoundTurn = semaphore.Semaphore
@@ -18,7 +21,7 @@ pub shared port RoundTurn = semaphore.Semaphore
 pub type Outcome = repaired(corrected: i128, peer_corrected: i128) | failed(FailureKind)
 
 // `table_before` is this replica's summary from just before the call.
-data FirstCall { table_before: Summary, outcome: Outcome }
+pub data FirstCall { table_before: Summary, outcome: Outcome }
 
 // Waits for any round that's running, and then runs one. Returns an outcome for each peer.
 pub fn run(listed: [Peer], table_name: TableName?) -> List<Outcome> {
@@ -28,6 +31,9 @@ pub fn run(listed: [Peer], table_name: TableName?) -> List<Outcome> {
 }
 
 fn call_all(listed: [Peer], table_name: TableName?) -> List<Outcome> {
+  claim result.size == listed.size
+  claim listed.size <= try_call.calls.size <= 2 * listed.size
+
   var first_calls = List<FirstCall>()
   for peer in listed {
     table_before = table_summary()
@@ -78,6 +84,9 @@ fn give_up(peer: Peer, why: LogLine) -> Outcome {
 }
 
 fn combined(first: Outcome, second: Outcome) -> Outcome {
+  // A failure of either call is never listed as OK.
+  claim (result is :repaired(_, _)) == (first is :repaired(_, _) and second is :repaired(_, _))
+
   match (first, second) {
     (:repaired(ours, theirs), :repaired(more_ours, more_theirs)) =>
       :repaired(ours + more_ours, theirs + more_theirs)
