@@ -7,15 +7,22 @@ import server/listener
 
 // `memory` is its limit, as STET_MEMORY takes it.
 pub fn start(port: net.Port, peer_port: net.Port, memory: Setting? = none) -> exec.Child {
+  start_in_set(port, [peer_port], memory)
+}
+
+// With a schedule, its rounds are a second apart.
+pub fn start_in_set(
+  port: net.Port,
+  peer_ports: [net.Port],
+  memory: Setting? = none,
+  has_schedule: Bool = false,
+) -> exec.Child {
   program = Env.get("PROGRAM") else panic("PROGRAM isn't set")
-  command = exec.any_program(program, [
-    "--listen",
-    "127.0.0.1:{port}",
-    "--peer",
-    "127.0.0.1:{peer_port}",
-    "--data",
-    "data-{port}",
-  ])
+  var flags: List<Text> = ["--listen", "127.0.0.1:{port}", "--data", "data-{port}"]
+  for peer in peer_ports { flags.append(["--peer", "127.0.0.1:{peer}"]) }
+  if has_schedule { flags.append(["--every", "1"]) }
+
+  command = exec.any_program(program, flags)
   var settings = List<exec.EnvVar>()
   if memory is some(limit) {
     settings.push(exec.EnvVar { name: "STET_MEMORY", value: limit })
@@ -79,4 +86,8 @@ pub fn repair(title: Str, port: net.Port, expected: Str) {
 
 pub fn expect_equal_tables(left: net.Port, right: net.Port) {
   if ask(left, "SUM *\n") != ask(right, "SUM *\n") { panic("the replicas still differ") }
+}
+
+pub fn largest_record(number: Int, filler: Str) -> Text {
+  "PUT {number.zero_pad(4).repeat(256)} {Int.max_value()} {filler.repeat(65_536)}"
 }

@@ -2,7 +2,7 @@
 // A free port is in PORT. ROWS sets the size of the table.
 import net
 import settings
-import ./replicas { repair, write }
+import ./replicas { largest_record, repair, write }
 
 const batch_size = 256
 
@@ -34,8 +34,4 @@ fn check_repairs(left: net.Port, right: net.Port, rows: Int) {
 
   repair("equal replicas", right, "sent=0 received=0 corrected=0 peer_corrected=0")
   replicas.expect_equal_tables(left, right)
-}
-
-fn largest_record(number: Int, filler: Str) -> Text {
-  "PUT {number.zero_pad(4).repeat(256)} {Int.max_value()} {filler.repeat(65_536)}"
 }
