@@ -26,6 +26,8 @@ There's no sign-in or encryption, so listen only on a network that you trust.
 
 A replica with 128 MB or more still hands over all that it has confirmed when it's full, and large values take at least half of its memory by then. Below 160 MB, those promises hold only if no batch was over 8 MB. After larger ones it may refuse writes sooner, or stall and reset every request for about a minute. Nothing is lost, and a restart clears the stall.
 
+A replica has room for one connection for each 34 MB of its memory. A SYNC takes one, and so does each call that it receives, even its own. So if five replicas may run rounds at once, give each 256 MB or more, or some calls may get `peer_failed`.
+
 With a million short rows over loopback, a repair took 4 ms when five rows differed, 7 s to fill an empty replica, and 37 s when every row differed.
 
 ## The protocol
@@ -73,7 +75,7 @@ A **report** counts the ranges that were `compared`, that `matched` and that are
 | `own_peer` | The peer leads back to this replica |
 | `peer_failed` | The repair didn't finish, and the log says why |
 | `malformed` | It isn't a valid request. The connection is closed |
-| `not_saved`, `unsure` | The write wasn't saved, or may have been. It's safe to repeat. The connection is closed |
+| `not_saved`, `unsure` | The write wasn't saved, or may have been. It's safe to repeat. The connection is closed, unless it's a peer's line in a round |
 
 Each run of a replica makes up a random key, and answers a GET of it with `ERR own_peer`, in a session or not. If a replica is sent a BEGIN while it waits for the reply to its own, it may have called itself, so it sends that GET next. Any other replica just gives its usual reply.
 
@@ -91,10 +93,12 @@ The proofs take the store and SHA-256 libraries on trust. Those about a table or
 | The report is true | Each step adds just the ranges that it compared and matched, or the records that it handed over. The counts that are added to `received` and `corrected` are a saved batch's size and its save's result. A merge counts the records that were newer, if no key comes twice. | That every swap is counted once, that a save returns its merge's count, the report's wording, and `peer_corrected`. |
 | No record moves between tables whose names differ | A session is only served after a BEGIN that was read as having this replica's name, or none if it has none. A REPAIR gives this replica's name, and only starts its session once the peer has accepted a BEGIN. | How the name is written and read, on the command line and in BEGIN, and that records only move in a session. |
 | REPAIR only reports on another replica | It only compares after a check, which passes if its count of BEGINs is unchanged, or the peer didn't know its own key. | That each BEGIN is counted and the key is recognized, so that the check catches the replica itself, and no other. |
+| A round brings the replica and its `OK` peers into step | A peer that's spared its second call misses nothing that another `OK` peer began with. That supposes that each call which succeeds brings in the peer's records, that the table keeps them, and that equal summaries mean equal records. A round makes at most twice as many calls as it has peers. Two calls only add up to `OK` if both succeeded. | The rule as a whole, with up to five replicas whose rounds and writes overlap, and with three under faults. That includes the order of the calls, that no peer gets a third, that rounds take turns, and the reply. |
+| STATUS never flatters | A call only notes a success for its own peer, after a whole repair, and with a time from before that repair began. The latest such time stands, and neither a failure nor another peer's call moves it. An age is the time since then, rounded up. | That the times are the steady clock's, that a finished repair has delivered all that was confirmed, that each failure is noted, and the reply. |
 
-GET's answer, the limits on sessions and on silence, and the memory that a repair needs are only tested. So is the rule that a full replica with 128 MB or more can refill its peer. In src/wire.tests, a referee checks every line of real repairs, and both reports, against plain copies of the tables. Those have up to 1,000 keys, go down to the last digit, and take writes on either side at each round.
+GET's answer, the schedule, the time that shutdown takes, the limits on sessions and on silence, and the memory that a repair needs are only tested. So is the rule that a full replica with 128 MB or more can refill its peer. In src/wire.tests, a referee checks every line of real repairs, and both reports, against plain copies of the tables. Those have up to 1,000 keys, go down to the last digit, and take writes on either side at each round.
 
 Two different ranges can have the same checksum by chance, about once in 2^64 comparisons. A hostile writer can arrange that in seconds, and the difference would then be missed.
 
 ## Where things are
-In src/, `records`, `ranges` and `summaries` are the values, and `state` is the saved table. `sessions` has one side of a session, and `differences` chooses where to descend. `protocol` reads and words the lines, `talk` serves a connection, `repair` calls the peer, and `identity` lets it tell if that's itself. src/proofs/ has what follows from their claims, and its lemmas. test/run.stet repairs two built replicas, test/memory.stet does so with little memory, and test/full.stet refills a peer from a replica that's full. slow/full.stet does that with 1 GB and with over a million short rows, and the gate doesn't run it.
+In src/, `records`, `ranges` and `summaries` are the values, and `state` is the saved table. `sessions` has one side of a session, and `differences` chooses where to descend. `protocol` reads and words the lines, `talk` serves a connection, `repair` calls a peer, and `identity` lets it tell if that's itself. `peers` is the list, `calls` runs one repair within the `session_limit` and notes it in `status`, `rounds` calls them all, and `schedule` does that unasked. src/proofs/ has what follows from their claims, and its lemmas. test/run.stet repairs two built replicas, test/memory.stet does so with little memory, and test/full.stet refills a peer from a replica that's full. slow/full.stet does that with 1 GB and with over a million short rows, and the gate doesn't run it. test/rounds.stet runs rounds among three built replicas.
