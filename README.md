@@ -93,7 +93,7 @@ The proofs take the store and SHA-256 libraries on trust. Those about a table or
 | The report is true | Each step adds just the ranges that it compared and matched, or the records that it handed over. The counts that are added to `received` and `corrected` are a saved batch's size and its save's result. A merge counts the records that were newer, if no key comes twice. | That every swap is counted once, that a save returns its merge's count, the report's wording, and `peer_corrected`. |
 | No record moves between tables whose names differ | A session is only served after a BEGIN that was read as having this replica's name, or none if it has none. A REPAIR gives this replica's name, and only starts its session once the peer has accepted a BEGIN. | How the name is written and read, on the command line and in BEGIN, and that records only move in a session. |
 | REPAIR only reports on another replica | It only compares after a check, which passes if its count of BEGINs is unchanged, or the peer didn't know its own key. | That each BEGIN is counted and the key is recognized, so that the check catches the replica itself, and no other. |
-| A round brings the replica and its `OK` peers into step | A peer that's spared its second call misses nothing that another `OK` peer began with. That supposes that each call which succeeds brings in the peer's records, that the table keeps them, and that equal summaries mean equal records. A round makes at most twice as many calls as it has peers. Two calls only add up to `OK` if both succeeded. | The rule as a whole, with up to five replicas whose rounds and writes overlap, and with three under faults. That includes the order of the calls, that no peer gets a third, that rounds take turns, and the reply. |
+| A round brings the replica and its `OK` peers into step | A peer that's spared its second call misses nothing that another `OK` peer began with. That supposes that each call which succeeds brings in the peer's records, that the table keeps them, and that equal summaries mean equal records. A round makes at most twice as many calls as it has peers. A call only counts as `OK` if its repair succeeded, and two only add up to `OK` if both did. | The rule as a whole, with up to five replicas whose rounds and writes overlap, and with three under faults. That includes the order of the calls, when the table is summed to choose the second ones, that no peer gets a third, that rounds take turns, a call that runs out of memory or meets a shutdown, and the reply. |
 | STATUS never flatters | A call only notes a success for its own peer, after a whole repair, and with a time from before that repair began. The latest such time stands, and neither a failure nor another peer's call moves it. An age is the time since then, rounded up. | That the times are the steady clock's, that a finished repair has delivered all that was confirmed, that each failure is noted, and the reply. |
 
 GET's answer, the schedule, the time that shutdown takes, the limits on sessions and on silence, and the memory that a repair needs are only tested. So is the rule that a full replica with 128 MB or more can refill its peer. In src/wire.tests, a referee checks every line of real repairs, and both reports, against plain copies of the tables. Those have up to 1,000 keys, go down to the last digit, and take writes on either side at each round.

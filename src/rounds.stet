@@ -63,6 +63,11 @@ fn needs_second_call(first_calls: [FirstCall], at: Size, gathered: Summary) -> B
 
 // A call that runs out of memory fails alone, and the round goes on.
 fn try_call(peer: Peer, table_name: TableName?) -> Outcome {
+  claim calls.call.calls.size <= 1
+
+  // A peer is only listed as OK after a call to it has succeeded.
+  claim if result is :repaired(_, _) { calls.call(peer, table_name) returned _ }
+
   if listener.is_stopping() { return give_up(peer, "this replica is stopping") }
 
   report = tasks.isolated(
