@@ -1,14 +1,14 @@
 # Notes
 
 ## Open questions
-There are none.
+- Is it right that a repair in slices may leave `age` in STATUS as it was? The ticket on ranges has such a repair show in STATUS like any other call, but rule 12 forbids a new `age` while some of this replica's records may not have reached the peer. So it always gives `last=ok`, and only moves `age` if this replica had no record in a range that it left unresolved. If writes arrive between the slices, it may take a whole REPAIR to move it.
 
 ## Rules that must always hold
 1. The same records always give the same checksums, whatever order they arrived in.
 2. A newer row or deletion is never replaced by an older one.
 3. No rows are sent from a range whose checksums matched.
 4. A session sees the table as it was when the session began, whatever is written meanwhile.
-5. After a finished repair, both copies have the newest of all that either had when it began.
+5. After a finished repair, both copies have the newest of all that either had in its range when it began. That's the whole table, unless REPAIR named a range.
 6. A write or a correction that was confirmed is never lost.
 7. The report says what was really compared, sent and corrected.
 8. No session or repair moves a record between replicas whose table names differ.
@@ -16,9 +16,11 @@ There are none.
 10. REPAIR answers `OK` only after comparing with another replica.
 11. After a round, this replica and every peer listed as `OK` have the newest of all that any of them had when it began, whatever other rounds and writes go on.
 12. STATUS never flatters: all that this replica had confirmed `age` seconds ago has reached that peer, or something newer has.
+13. A range's repair sends and changes no record outside that range, on either side.
 
 ## Other rules
 - A range is of the keys' hashes, so you can't repair just the keys from `a` to `f`.
+- A range's repair only counts as `unresolved` what it met on the way down, so one of those may stand for many differing records.
 - Writers choose versions, however high. One that's far too high holds its key until a higher one is written, and a deletion at 2^63 - 1 holds it for good.
 - A deletion marker is never dropped.
 - There's no sign-in. Anyone who can reach the port may read, write and repair, and eight callers that keep sessions open hold off every repair.
