@@ -10,12 +10,24 @@ unique type Unfinished { peer: Text } cleanup Status.note_failure(peer, :peer_fa
 
 // Repairs this replica and the peer, and returns the report.
 pub fn call(peer: Peer, table_name: TableName?) -> Finished {
-  // A success is only noted for this peer, after a whole repair with it.
+  // A success is only noted for this peer, after a finished repair with it. It only moves the age
+  // if that repair delivered everything.
   claim before Status.note_success(name, _) {
+    name == peer.name
+      and (last repair.run(peer.address, table_name) returned done and done.has_delivered_all)
+  }
+
+  claim before Status.note_partial_success(name) {
     name == peer.name and repair.run(peer.address, table_name) returned _
   }
 
-  claim if succeeds { Status.note_success called }
+  claim if succeeds {
+    if result.has_delivered_all {
+      Status.note_success called
+    } else {
+      Status.note_partial_success called
+    }
+  }
 
   // The time that's noted is from before the repair took its view of all that was confirmed.
   claim before start_time() { repair.run never called }
@@ -31,7 +43,12 @@ pub fn call(peer: Peer, table_name: TableName?) -> Finished {
   }
 
   unfinished.cancel_cleanup()
-  Status.note_success(peer.name, started)
+  if report.has_delivered_all {
+    Status.note_success(peer.name, started)
+  } else {
+    Status.note_partial_success(peer.name)
+  }
+
   report
 }
 

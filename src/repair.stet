@@ -23,8 +23,12 @@ pub data Failure { kind: FailureKind = :peer_failed, why: LogLine }
 
 pub type FailureKind = peer_failed | wrong_table | own_peer | busy | not_saved | unsure
 
-// `text` is the whole report, as REPAIR gives it.
-pub data Finished { text: Text, corrected: Int, peer_corrected: Int }
+pub data Finished {
+  text: Text,  // the whole report, as REPAIR gives it
+  corrected: Int,
+  peer_corrected: Int,
+  has_delivered_all: Bool,  // The peer is known to have each record of the view, or a newer one.
+}
 
 // Runs a whole session with the peer, and returns the report. If it fails partway, the corrections
 // so far stay saved, and the next repair has less to do.
@@ -99,7 +103,8 @@ fn converse(edit connection: Connection, table_name: TableName?) -> Finished {
   connection.send("END\n")
   peer_corrected = protocol.read_end_reply(edit connection)
   text = "{session.report_text()} peer_corrected={peer_corrected}"
-  Finished { text, corrected: session.report.corrected, peer_corrected }
+  has_delivered_all = not session.has_unresolved_records()
+  Finished { text, corrected: session.report.corrected, peer_corrected, has_delivered_all }
 }
 
 // Starts a session, and returns the peer's summary of its table.

@@ -300,6 +300,9 @@ pub fn Session.count_received(edit self, received: Size, corrected: Size) {
   @report.corrected += corrected
 }
 
+// Whether this side has records in a range that's still open, which the other side may lack.
+pub fn Session.has_unresolved_records(self) -> Bool { @open.any(range => @count_in(range) > 0) }
+
 pub fn Session.report_text(self) -> Text {
   Report { compared, matched, sent, received, corrected } = @report
   "compared={compared} matched={matched} unresolved={@open.size} "

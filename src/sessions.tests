@@ -73,6 +73,18 @@ test "a record isn't sent to a side that has it, or a newer one" {
   expect session.records_handed_over([ranges.root], theirs) == [record("DEL c 3")]
 }
 
+test "records are unresolved while this side has some in an open range" {
+  var session = begin(Summary {})
+  expect session.has_unresolved_records()
+
+  session.split(ranges.root, every_part(unlike_any))
+  _ = session.hand_over([range("2*"), range("3*")], [])
+  expect session.has_unresolved_records()
+
+  _ = session.hand_over([range("c*")], [])
+  expect session.open.size == 13 and not session.has_unresolved_records()
+}
+
 test "a range of more than a batch has to be split first" {
   count = each(256, 257)
   var session = Session(Frozen.of(state_of(List.filled_by(count, i => "DEL k{i} 1"))), Summary {})

@@ -1,13 +1,13 @@
 // How this run's calls to each peer went, for STATUS. None of it is saved.
 import ./repair { FailureKind }
 
-pub shared port Status = CallHistory { note_success, note_failure, standing }
+pub shared port Status = CallHistory { note_success, note_partial_success, note_failure, standing }
 
 pub type CallHistory { standings: Map<Text, Standing> = Map() }
 
 pub data Standing {
   last: LastCall = :none_yet,
-  latest_start: MonotonicTime? = none,  // among the calls that succeeded
+  latest_start: MonotonicTime? = none,  // among the calls that succeeded and delivered everything
 }
 
 pub type LastCall = none_yet | ok | failed(FailureKind)
@@ -26,6 +26,15 @@ pub fn CallHistory.note_success(edit self, peer: Str, started: MonotonicTime) {
 
   earlier = @standing(peer).latest_start else started
   @standings[peer] = Standing { last: :ok, latest_start: max(earlier, started) }
+}
+
+// The call succeeded, but left out records that the peer may lack. An age would vouch for those.
+pub fn CallHistory.note_partial_success(edit self, peer: Str) {
+  claim @standing(peer).last == :ok
+  claim @standing(peer).latest_start == (old self).standing(peer).latest_start
+  claim @differs_only_at(old self, peer)
+
+  @standings[peer] = Standing { ..@standing(peer), last: :ok }
 }
 
 pub fn CallHistory.note_failure(edit self, peer: Str, kind: FailureKind) {

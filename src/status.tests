@@ -14,6 +14,18 @@ test "an age is rounded up to whole seconds" {
     == "last=ok age={age}"
 }
 
+test "a success that left records out is the last call, and keeps the age as it was" {
+  var history = CallHistory()
+  started = Clock.monotonic()
+  history.note_partial_success("b")
+  expect history.standing("b").text(started) == "last=ok age=never"
+
+  history.note_success("b", started)
+  history.note_failure("b", :busy)
+  history.note_partial_success("b")
+  expect history.standing("b").text(started + 9s) == "last=ok age=9"
+}
+
 test "STATUS has each peer's last word and the age of its last success, until a restart" {
   with_no_replicas(() => {
     (a, b, _) = (Member.a.start_with_fruit(), Member.b.start_with_fruit(), Member.c.start())
