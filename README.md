@@ -46,13 +46,16 @@ Requests and replies are lines of UTF-8, with one space between words.
 | `GET key` | Reads the key's record | a listing of 0 or 1 |
 | `SUM range` | Reads the range's summary | `OK summary` |
 | `REPAIR peer` | Calls that peer, and runs a session that repairs both. With just one peer, `REPAIR` alone will do | `OK report peer_corrected=n` |
+| `REPAIR peer range` | The same for just that range. The peer has to be named | the same |
 | `SYNC` | Runs a round, which brings this replica and all of its peers into step | `OK n` or `INCOMPLETE n`, and a line for each peer |
 | `STATUS` | Says how the calls to each peer went | `OK n`, and `peer last=word age=seconds` for each |
 | `BEGIN summary`, or from a named caller `BEGIN summary name` | Starts a session on the table as it is now, and compares `*` | `OK summary` |
 
-A **round** repairs with each peer in list order, and then once more with those that may have missed a later peer's records. A peer whose call fails isn't called again in that round. Its line is `peer ERR word`, with the word that REPAIR would have given, and the log says why. The others get `peer OK corrected=c peer_corrected=p`, added over their calls. They and this replica then have the newest of all that any of them had when the round began. The reply is `OK n` if some peer succeeded, and every one that didn't is `own_peer`. The connection stays open in any case. A replica runs one round at a time, so a SYNC waits for any that's running, and other requests are served meanwhile.
+A **range's repair** lets you take a large one in slices, such as `0*` to `f*`, or mend one key first by the start of its hash. It compares `*`, and splits each range on the way down to the one asked for. It's done if one of those matches, and otherwise repairs that range in both directions. No record outside it is sent or changed. `compared` and `matched` include the way down, and `unresolved` counts the ranges outside that were found to differ and were left alone.
 
-STATUS lists the peers in order, and covers the calls that this replica has made since it started. `last` is `ok` or the error's word, for the call that ended last, or `none`. `age` is the time since the start of the most recently started call that succeeded, rounded up, or `never`. So all that this replica had confirmed that long ago has reached the peer, or something newer has.
+A **round** repairs the whole table with each peer in list order, and then once more with those that may have missed a later peer's records. A peer whose call fails isn't called again in that round. Its line is `peer ERR word`, with the word that REPAIR would have given, and the log says why. The others get `peer OK corrected=c peer_corrected=p`, added over their calls. They and this replica then have the newest of all that any of them had when the round began. The reply is `OK n` if some peer succeeded, and every one that didn't is `own_peer`. The connection stays open in any case. A replica runs one round at a time, so a SYNC waits for any that's running, and other requests are served meanwhile.
+
+STATUS lists the peers in order, and covers the calls that this replica has made since it started. `last` is `ok` or the error's word, for the call that ended last, or `none`. `age` is the time since the start of the most recently started call that succeeded, rounded up, or `never`. So all that this replica had confirmed that long ago has reached the peer, or something newer has. To keep that true, a range's repair only counts toward `age` if this replica had no record in the ranges that it left unresolved, as when `unresolved=0`. It gives `last=ok` either way.
 
 In a session, a range that's found to differ is **open** until it's split or swapped. The caller sends its own summaries and records, and gets the server's.
 

@@ -1,6 +1,7 @@
 // One call to a peer. It counts as a session, and however it ends, STATUS hears of it.
 import ./peers { Peer }
 import ./protocol { TableName }
+import ./ranges { Range }
 import ./repair { Failure, Finished }
 import ./session_limit
 import ./status { Status }
@@ -8,17 +9,18 @@ import ./status { Status }
 // A call that runs out of memory is stopped where it is, and only this cleanup runs.
 unique type Unfinished { peer: Text } cleanup Status.note_failure(peer, :peer_failed)
 
-// Repairs this replica and the peer, and returns the report.
-pub fn call(peer: Peer, table_name: TableName?) -> Finished {
+// Repairs that range of this replica and the peer, and returns the report.
+pub fn call(peer: Peer, wanted: Range, table_name: TableName?) -> Finished {
   // A success is only noted for this peer, after a finished repair with it. It only moves the age
   // if that repair delivered everything.
   claim before Status.note_success(name, _) {
     name == peer.name
-      and (last repair.run(peer.address, table_name) returned done and done.has_delivered_all)
+      and (last repair.run(peer.address, wanted, table_name) returned done
+        and done.has_delivered_all)
   }
 
   claim before Status.note_partial_success(name) {
-    name == peer.name and repair.run(peer.address, table_name) returned _
+    name == peer.name and repair.run(peer.address, wanted, table_name) returned _
   }
 
   claim if succeeds {
@@ -35,7 +37,7 @@ pub fn call(peer: Peer, table_name: TableName?) -> Finished {
 
   unfinished = Unfinished { peer: peer.name }
   started = start_time()
-  report = repair_if_free(peer, table_name) catch failure {
+  report = repair_if_free(peer, wanted, table_name) catch failure {
     unfinished.cancel_cleanup()
     Status.note_failure(peer.name, failure.kind)
     log_failure(peer, failure.why)
@@ -55,8 +57,8 @@ pub fn call(peer: Peer, table_name: TableName?) -> Finished {
 // It has a name so that claims can tell it from the libraries' readings of the clock.
 fn start_time() -> MonotonicTime { Clock.monotonic() }
 
-fn repair_if_free(peer: Peer, table_name: TableName?) -> Finished {
-  session_limit.try_run(() => repair.run(peer.address, table_name))
+fn repair_if_free(peer: Peer, wanted: Range, table_name: TableName?) -> Finished {
+  session_limit.try_run(() => repair.run(peer.address, wanted, table_name))
     else fail Failure { kind: :busy, why: "eight sessions are running here" }
 }
 

@@ -27,7 +27,7 @@ pub type Request =
   | sum(Range)
   | begin(Summary, TableName?)
   | step(Step)
-  | repair(peer: Text?)
+  | repair(peer: Text?, wanted: Range)
   | sync
   | status
 
@@ -55,8 +55,9 @@ pub fn read_request(edit connection: Connection) -> Request {
       :step(:swap(chosen, read_records_in(edit connection, count, chosen)))
     }
     ["END"] => :step(:end)
-    ["REPAIR"] => :repair(none)
-    ["REPAIR", peer] if peer != "" => :repair(peer)
+    ["REPAIR"] => :repair(none, ranges.root)
+    ["REPAIR", peer] if peer != "" => :repair(peer, ranges.root)
+    ["REPAIR", peer, range] if peer != "" => :repair(peer, required(ranges.parse(range)))
     ["SYNC"] => :sync
     ["STATUS"] => :status
     else => fail Malformed {}

@@ -30,12 +30,12 @@ pub data Finished {
   has_delivered_all: Bool,  // The peer is known to have each record of the view, or a newer one.
 }
 
-// Runs a whole session with the peer, and returns the report. If it fails partway, the corrections
-// so far stay saved, and the next repair has less to do.
-pub fn run(peer: settings.Peer, table_name: TableName?) -> Finished {
+// Runs a whole session with the peer to repair that range, and returns the report. If it fails
+// partway, the corrections so far stay saved, and the next repair has less to do.
+pub fn run(peer: settings.Peer, wanted: Range, table_name: TableName?) -> Finished {
   socket = net.connect(peer.host, peer.port) catch e { fail Failure { why: "{e}" } }
   var connection = listener.wrap_outgoing(socket.id(), reply_timeout)
-  converse(edit connection, table_name) catch e {
+  converse(edit connection, wanted, table_name) catch e {
     match e {
       listener.EndReason(reason) => fail Failure { why: "{reason}" }
       protocol.Refused(refused) => fail Failure { why: "it answered ERR {refused.word}" }
@@ -49,10 +49,12 @@ pub fn run(peer: settings.Peer, table_name: TableName?) -> Finished {
   }
 }
 
-fn converse(edit connection: Connection, table_name: TableName?) -> Finished {
-  // Whatever the peer answers, a repair that reports has left no range open.
+fn converse(edit connection: Connection, wanted: Range, table_name: TableName?) -> Finished {
+  // Whatever the peer answers, a repair that reports has left nothing open in its range.
   claim before Session.report_text(finished) {
-    every range: Range { not finished.is_open(range) }
+    every range: Range {
+      if finished.is_open(range) { range.is_apart_from(wanted) }
+    }
   }
 
   // No record moves until the peer has been told the table's name, and has accepted.
@@ -98,7 +100,9 @@ fn converse(edit connection: Connection, table_name: TableName?) -> Finished {
   theirs = begin(edit connection, ours, table_name)
 
   var session = Session(view, theirs)
-  descend(edit connection, edit session, differences.among([ranges.root], [ours], [theirs]))
+  at_root = differences.among([ranges.root], [ours], [theirs])
+  found = approach(edit connection, edit session, at_root, wanted)
+  descend(edit connection, edit session, found)
 
   connection.send("END\n")
   peer_corrected = protocol.read_end_reply(edit connection)
@@ -137,6 +141,24 @@ fn rule_out_self(edit connection: Connection, earlier_begins: Int) {
   if protocol.ask_if_own_key(edit connection, ThisReplica.own_key()) {
     fail Failure { kind: :own_peer, why: "it is this replica" }
   }
+}
+
+// Splits each range above the wanted one, and leaves their other parts alone. Returns the wanted
+// range's difference, or nothing if it or a range above it matched.
+fn approach(
+  edit connection: Connection,
+  edit session: Session,
+  at_root: [Difference],
+  wanted: Range,
+) -> List<Difference> {
+  var found = copy at_root
+  for _ in 0..wanted.depth {
+    above = found.first() else break
+    parts = split_all(edit connection, edit session, [above.range])
+    found = parts.filter(it => it.range.has(wanted.start))
+  }
+
+  found
 }
 
 // Swaps the differences that are narrow enough, and splits the others, depth first.

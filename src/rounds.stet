@@ -66,13 +66,13 @@ fn try_call(peer: Peer, table_name: TableName?) -> Outcome {
   claim calls.call.calls.size <= 1
 
   // A peer is only listed as OK after a call to it has succeeded.
-  claim if result is :repaired(_, _) { calls.call(peer, table_name) returned _ }
+  claim if result is :repaired(_, _) { calls.call(peer, ranges.root, table_name) returned _ }
 
   if listener.is_stopping() { return give_up(peer, "this replica is stopping") }
 
   report = tasks.isolated(
     limits: tasks.request_limits,
-    () => calls.call(peer, table_name),
+    () => calls.call(peer, ranges.root, table_name),
   ) catch e {
     match e {
       FailureKind(kind) => return :failed(kind)

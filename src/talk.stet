@@ -65,9 +65,9 @@ fn serve_requests(edit connection: Connection, listed: [Peer], table_name: Table
         "ERR wrong_table"
       }
       :step(_) => "ERR no_session"
-      :repair(name) => {
+      :repair(name, wanted) => {
         connection.flush()  // Earlier replies shouldn't wait for the whole repair.
-        call_peer(listed, name, table_name)
+        call_peer(listed, name, wanted, table_name)
       }
       :sync if listed.is_empty() => "ERR no_peer"
       :sync => {
@@ -91,9 +91,9 @@ fn look_up(key: Str) -> Text {
   "OK 1\n{record.line()}"
 }
 
-fn call_peer(listed: [Peer], name: Text?, table_name: TableName?) -> Text {
+fn call_peer(listed: [Peer], name: Text?, wanted: Range, table_name: TableName?) -> Text {
   peer = peers.choose(listed, name) catch unchosen { return "ERR {unchosen.name}" }
-  "OK {calls.call(peer, table_name).text}" catch kind {
+  "OK {calls.call(peer, wanted, table_name).text}" catch kind {
     if kind is :not_saved | :unsure { fail kind }  // These close the connection, as after a write.
     "ERR {kind.name}"
   }
