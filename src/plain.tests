@@ -63,3 +63,9 @@ pub fn PlainTable.part_summaries(self, range: Str) -> List<Text> {
 pub fn parts(range: Str) -> List<Text> {
   List.filled_by(16, digit => "{range.trim_suffix("*")}{digit.hex(1)}*")
 }
+
+pub fn is_inside(range: Str, other: Str) -> Bool { range.starts_with(other.trim_suffix("*")) }
+
+pub fn overlap(range: Str, other: Str) -> Bool {
+  is_inside(range, other) or is_inside(other, range)
+}

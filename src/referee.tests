@@ -8,6 +8,7 @@ pub data Side { view: PlainTable, live: PlainTable, received: List<Text> = [], c
 pub data Referee {
   caller: Side,
   server: Side,
+  wanted: Text,  // the range that's being repaired
   compared: List<Text> = [],
   matched: List<Text> = [],
   open: Set<Text> = Set(),
@@ -15,8 +16,8 @@ pub data Referee {
   has_ended: Bool = false,
 }
 
-pub fn Referee.new(caller: [Text], server: [Text]) -> Referee {
-  Referee { caller: side_with(PlainTable(caller)), server: side_with(PlainTable(server)) }
+pub fn Referee.new(caller: [Text], server: [Text], wanted: Str) -> Referee {
+  Referee { caller: side_with(PlainTable(caller)), server: side_with(PlainTable(server)), wanted }
 }
 
 fn side_with(rows: PlainTable) -> Side { Side { view: rows, live: rows } }
@@ -59,6 +60,7 @@ fn Referee.follow_begin(edit self, request: Str, reply: Str) {
 
 fn Referee.follow_split(edit self, request: Str, reply: Str) {
   range = request.split(' ').list()[1]
+  expect plain.overlap(range, @wanted)
   @close(range)
   (ours, theirs) = (@caller.view.part_summaries(range), @server.view.part_summaries(range))
   expect request == "SPLIT {range} {ours.join(" ")}"
@@ -67,6 +69,7 @@ fn Referee.follow_split(edit self, request: Str, reply: Str) {
 }
 
 fn Referee.follow_swap(edit self, ranges: [Text], sent: [Text], returned: [Text]) {
+  expect ranges.all(range => plain.is_inside(range, @wanted))
   for range in ranges { @close(range) }
   (ours, theirs) = (@caller.view.within(ranges), @server.view.within(ranges))
   expect sent.sorted() == ours.lines()
@@ -77,7 +80,7 @@ fn Referee.follow_swap(edit self, ranges: [Text], sent: [Text], returned: [Text]
 
 fn Referee.follow_end(edit self, request: Str, reply: Str) {
   expect request == "END"
-  expect @open.is_empty()
+  expect not @open.any(range => plain.overlap(range, @wanted))
   expect reply == "OK {@report(@server, other: @caller)}"
   expect PlainTable(@caller.received + @server.received).within(@matched).lines().is_empty()
   @has_ended = true

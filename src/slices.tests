@@ -1,6 +1,8 @@
 // Repairing one range at a time. The hashes of plum, fig and pear begin with 04, 8c and 97.
-import server/scenarios { connect_to, wait, write_bytes }
-import ./scenes { load, send }
+import tasks
+import server/scenarios { connect_to, listen_at, main_host, wait, write_bytes }
+import ./samples { parts_of }
+import ./scenes { heard, load, send }
 import ./trio { ask, merged_sum, stop, with_no_replicas, Member }
 
 with scenarios
@@ -170,5 +172,66 @@ test "a round after a slice still repairs the whole table" {
     expect repair("9*").starts_with("OK ")
     expect ask("a", "SYNC") == "OK 1 / B OK corrected=1 peer_corrected=1"
     expect sums() == [merged_sum, merged_sum]
+  })
+}
+
+test "a peer that slips in a record from outside the range changes nothing" {
+  with_no_replicas(() => {
+    start_a()
+    listen_at("peer", Member.b.port)
+    _ = write_bytes("a", "REPAIR {Member.b.address} 9*\n", 1s)
+    _ = heard("peer")
+    _ = send("peer", sum_of_b)
+    expect send("peer", "OK {parts_of(["DEL pear 2", "PUT fig 1 dry"], "*")}")
+      == "SWAP 1 9*\nPUT pear 1 green"
+
+    _ = send("peer", "OK 2\nDEL pear 2\nPUT fig 1 dry")
+    expect heard("a") == "ERR peer_failed"
+    expect send("a", "SUM *") == sum_of_a
+  })
+}
+
+// Each replica is the other's peer, and is a service so that a simulation can restart it.
+fn with_services(scene: fn()) {
+  with_no_replicas(() => {
+    for (member, peer) in [(Member.a, Member.b), (Member.b, Member.a)] {
+      flags = "--listen {member.address} --data {member.name} --peer {peer.address}"
+      main_host().start_service(flags)
+      connect_to(member.name, member.port)
+    }
+
+    load("a", ["PUT pear 1 green", "PUT plum 1 ripe"])
+    load("b", ["DEL pear 2", "PUT fig 1 dry"])
+    scene()
+  })
+}
+
+test "slices can run at once from both sides, while a write arrives" {
+  with_services(() => {
+    connect_to("second", Member.a.port)
+    connect_to("writer", Member.b.port)
+    requests = [
+      ("a", "REPAIR 127.0.0.1:7002 9*"),
+      ("second", "REPAIR 127.0.0.1:7002 04*"),
+      ("b", "REPAIR 127.0.0.1:7001 97*"),
+      ("writer", "PUT fig 2 fresh"),
+    ]
+    replies = simulate(only: [], () => tasks.map(requests, ((name, line)) => send(name, line)))
+
+    expect replies.all(reply => reply.starts_with("OK "))
+    both = "OK 1 / DEL pear 2 / OK 1 / PUT plum 1 ripe"
+    expect ask("a", "GET pear\nGET plum\nGET fig") == "{both} / OK 0"
+    expect ask("b", "GET pear\nGET plum\nGET fig") == "{both} / OK 1 / PUT fig 2 fresh"
+  })
+}
+
+test "whatever fails, a confirmed slice is kept, and nothing outside it moves" {
+  with_services(() => {
+    reply = simulate(() => repair("9*"))
+
+    main_host().start()  // `simulate` leaves down the replicas that it killed.
+    for member in [Member.a, Member.b] { connect_to(member.name, member.port) }
+    if not reply.starts_with("OK ") { expect repair("9*").starts_with("OK ") }
+    expect sums() == ["OK 2:a5e39bc3ae2bfff0", sum_of_b]
   })
 }

@@ -2,7 +2,8 @@
 // referee checks each line, and the reports.
 import random
 import server/scenarios { connect_to, listen_at, main_host, write_bytes }
-import ./plain { PlainTable }
+import ./plain { PlainRow, PlainTable }
+import ./ranges { Depth }
 import ./referee { Referee }
 import ./samples { numbered_rows, twin_keys }
 import ./scenes { heard, load, send, with_left }
@@ -13,8 +14,14 @@ with scenarios
 data LateWrites { round: Int, side: Text, lines: List<Text> }
 
 // Has a replica with the `left` lines repair one with the `right` lines.
-fn watch_repair(left: [Text], right: [Text], late: LateWrites? = none) -> Referee {
-  var referee = Referee(caller: left, server: right)
+fn watch_repair(
+  left: [Text],
+  right: [Text],
+  late: LateWrites? = none,
+  range: Text? = none,
+) -> Referee {
+  var referee = Referee(caller: left, server: right, wanted: range else "*")
+  request: Text = if range is some(word) { "REPAIR 127.0.0.1:9000 {word}" } else { "REPAIR" }
   with_left(() => {
     main_host().start_service("--listen 127.0.0.1:9001 --data right")
     connect_to("right", 9001)
@@ -23,7 +30,7 @@ fn watch_repair(left: [Text], right: [Text], late: LateWrites? = none) -> Refere
 
     listen_at("caller", 9000)
     connect_to("server", 9001)
-    _ = write_bytes("operator", "REPAIR\n", 1s)
+    _ = write_bytes("operator", "{request}\n", 1s)
     var requests = heard("caller")
     while not referee.has_ended {
       if late is some(writes) and writes.round == referee.rounds {
@@ -40,11 +47,20 @@ fn watch_repair(left: [Text], right: [Text], late: LateWrites? = none) -> Refere
     expect requests == ""
     expect heard("operator") == referee.caller_report()
 
-    // Each has the newest of all that either had at the start, and of its own later writes.
-    began_with = referee.caller.view.lines() + referee.server.view.lines()
-    for side in ["left", "right"] {
+    // Each has the newest of all that either had in the range at the start, and of its own writes.
+    views = PlainTable(referee.caller.view.lines() + referee.server.view.lines())
+    began_with = views.within([referee.wanted]).lines()
+    for (side, loaded) in [("left", left), ("right", right)] {
       own: [Text] = if late is some(writes) and writes.side == side { writes.lines } else { [] }
-      expect_to_hold(side, PlainTable(began_with + own))
+      expect_to_hold(side, PlainTable(began_with + loaded + own))
+    }
+
+    // STATUS only gives an age if the peer had, or now has, all that the caller began with.
+    status = send("left", "STATUS")
+    expect status.starts_with("OK 1\n127.0.0.1:9000 last=ok ")
+    if referee.open.is_empty() { expect not status.ends_with("age=never") }
+    if not status.ends_with("age=never") {
+      expect referee.caller.view.news_for(referee.server.live).is_empty()
     }
   })
 
@@ -152,4 +168,50 @@ test "drawn tables of hundreds of keys end up with the newest of both" (drift: D
 
   // The caller sent nothing that the server already had.
   expect not Set.of(referee.server.view.lines()).has_any(Set.of(referee.server.received))
+}
+
+// The range of this depth that has the key.
+fn range_around(key: Str, depth: Size) -> Text { "{plain.hex_hash(key).first_bytes(depth)}*" }
+
+test "a range's repair moves that range's records and no others, in drawn tables" (
+  drift: Drift,
+  seed: u64,
+  depth: Depth,
+) {
+  set_time_limit(120s)
+  var rng = random.new(seed)
+  (left, right) = (drawn_table(drift, edit rng), drawn_table(drift, edit rng))
+
+  // Half of the time it's wide enough to have several keys.
+  digits = if rng.below(2) == 0 { depth } else { depth % 3 }
+  _ = watch_repair(left, right, range: range_around("k{rng.below(drift.keys)}", digits))
+}
+
+test "a range above the wanted one is split, though a whole repair would have swapped it" {
+  rows: List<Text> = ["PUT pear 1 green", "PUT plum 1 ripe"]
+  range = range_around("pear", each(1..16))
+  referee = if each(true, false) {
+    watch_repair(rows, [], range: range)
+  } else {
+    watch_repair([], rows, range: range)
+  }
+
+  expect referee.caller.received + referee.server.received == ["PUT pear 1 green"]
+}
+
+test "a range with more than a batch of records is split further" {
+  rows = numbered_rows(5_000, 1).filter(line => PlainRow(line).is_in("f*"))
+  referee = watch_repair(rows + ["PUT plum 1 ripe"], [], range: "f*")
+  expect rows.size > 256 and referee.server.corrected == rows.size
+}
+
+test "a range's repair keeps to its views and its range, at whichever point a write arrives" {
+  set_time_limit(120s)
+  (first, second) = twin_keys
+  left = numbered_rows(20, 1) + ["PUT {first} 1 stale", "PUT {second} 2 left"]
+  right = numbered_rows(20, 2) + ["PUT {first} 2 right", "PUT {second} 1 stale"]
+  lines: List<Text> = ["PUT k1 3 late", "PUT {first} 3 late", "DEL {second} 3"]
+  late = LateWrites { round: each(0..18), side: each("left", "right"), lines }
+  referee = watch_repair(left, right, late, range_around(first, 15))
+  expect referee.rounds == 18
 }
