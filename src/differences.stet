@@ -14,6 +14,7 @@ pub spec fn lists(found: [Difference], range: Range) -> Bool {
 pub fn among(compared: [Range], ours: [Summary], theirs: [Summary]) -> List<Difference> {
   require ours.size == compared.size and theirs.size == compared.size
   claim every i, range in compared { ours[i] == theirs[i] or lists(result, range) }
+  claim every difference in result { compared.has(difference.range) }
 
   var found = List<Difference>()
   for i, range in compared {

@@ -47,6 +47,21 @@ pub spec fn Range.is_apart_from(self, other: Range) -> Bool {
   @end() <= other.start or other.end() <= @start
 }
 
+pub spec fn Range.is_inside(self, other: Range) -> Bool {
+  other.start <= @start and @end() <= other.end()
+}
+
+pub spec fn Range.is_part_of(self, other: Range) -> Bool {
+  @is_inside(other) and @depth == other.depth + 1
+}
+
+// Two ranges never overlap in part, so the start of the narrower one decides.
+pub proof fn ranges_nest_or_are_apart(wider: Range, narrower: Range) {
+  require wider.depth <= narrower.depth
+  claim wider.has(narrower.start) or wider.is_apart_from(narrower)
+  claim if wider.has(narrower.start) and wider.depth == narrower.depth { wider == narrower }
+}
+
 pub fn Range.can_split(self) -> Bool { @depth < max_depth }
 
 // The ranges that share one more digit, in order.

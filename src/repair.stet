@@ -151,14 +151,45 @@ fn approach(
   at_root: [Difference],
   wanted: Range,
 ) -> List<Difference> {
+  proved require every difference in at_root { difference.range == ranges.root }
+  proved require every range: Range {
+    if session.is_open(range) { differences.lists(at_root, range) }
+  }
+
+  claim if succeeds {
+    (every difference in result { difference.range == wanted })
+      and leaves_open_only(session, result, wanted)
+  }
+
   var found = copy at_root
-  for _ in 0..wanted.depth {
+  for depth in 0..wanted.depth {
+    invariant every difference in found {
+      difference.range.depth == depth and difference.range.has(wanted.start)
+    }
+
+    invariant leaves_open_only(session, found, wanted)
+
     above = found.first() else break
     parts = split_all(edit connection, edit session, [above.range])
+    prove every part in parts {
+      part.range.has(wanted.start) or part.range.is_apart_from(wanted)
+    } by {
+      ranges.ranges_nest_or_are_apart(part.range, wanted)
+    }
+
     found = parts.filter(it => it.range.has(wanted.start))
   }
 
   found
+}
+
+// Of the ranges that reach into the wanted one, only those that were found may be open.
+spec fn leaves_open_only(session: Session, found: [Difference], wanted: Range) -> Bool {
+  every range: Range {
+    if session.is_open(range) {
+      range.is_apart_from(wanted) or differences.lists(found, range)
+    }
+  }
 }
 
 // Swaps the differences that are narrow enough, and splits the others, depth first.
@@ -220,6 +251,12 @@ fn split_all(
       if session.is_open(range) {
         ((old session).is_open(range) and not wide.has(range)) or differences.lists(result, range)
       }
+    }
+  }
+
+  claim if succeeds {
+    every difference in result {
+      any range in wide { difference.range.is_part_of(range) }
     }
   }
 
