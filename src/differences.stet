@@ -10,6 +10,10 @@ pub spec fn lists(found: [Difference], range: Range) -> Bool {
   any difference in found { difference.range == range }
 }
 
+pub spec fn surround(found: [Difference], range: Range) -> Bool {
+  any difference in found { range.is_inside(difference.range) }
+}
+
 // Takes each side's summaries of the ranges, in the same order.
 pub fn among(compared: [Range], ours: [Summary], theirs: [Summary]) -> List<Difference> {
   require ours.size == compared.size and theirs.size == compared.size
@@ -42,6 +46,10 @@ fn Difference.weight(self) -> Int { max(1, max(@ours, @theirs)) }
 pub fn batches(found: [Difference]) -> List<List<Range>> {
   claim every difference in found {
     any group in result { group.has(difference.range) }
+  }
+
+  claim every group in result {
+    every range in group { lists(found, range) }
   }
 
   var groups = List<List<Range>>(), room = 0

@@ -57,6 +57,15 @@ fn converse(edit connection: Connection, wanted: Range, table_name: TableName?) 
     }
   }
 
+  // It only swaps inside its range, and saves no record from outside it.
+  claim before protocol.send_swap(_, named, _, _) {
+    every range in named { range.is_inside(wanted) }
+  }
+
+  claim before state.save(batch) {
+    every record in batch { wanted.has(record.position) }
+  }
+
   // No record moves until the peer has been told the table's name, and has accepted.
   claim before Session.new(_, _) { protocol.send_begin(_, _, table_name) returned _ }
 
@@ -203,6 +212,17 @@ fn descend(edit connection: Connection, edit session: Session, found: [Differenc
     }
   }
 
+  // It keeps inside them.
+  claim before protocol.send_swap(_, named, _, _) {
+    every range in named { differences.surround(found, range) }
+  }
+
+  claim before state.save(batch) {
+    (last protocol.read_swap_reply returned sent and batch == sent) and every record in batch {
+      any difference in found { difference.range.has(record.position) }
+    }
+  }
+
   groups = differences.batches(found.filter(it => it.is_ready_to_swap()))
   for done, chosen in groups {
     invariant every range: Range {
@@ -293,6 +313,15 @@ fn swap_records(edit connection: Connection, edit session: Session, chosen: [Ran
   }
 
   claim before protocol.send_swap(_, _, source, _) { identical(source, (old session).view) }
+
+  // Each record that it sends is from the ranges that it names.
+  claim before protocol.send_swap(_, named, source, listed) {
+    if source.has_records_in_place() {
+      every place in listed {
+        source.row_at(place) is some(record) and any range in named { range.has(record.position) }
+      }
+    }
+  }
 
   outgoing = session.hand_over(chosen, theirs: [])
   protocol.send_swap(edit connection, chosen, session.view, outgoing)
