@@ -23,6 +23,7 @@ pub fn call(peer: Peer, wanted: Range, table_name: TableName?) -> Finished {
     name == peer.name and repair.run(peer.address, wanted, table_name) returned _
   }
 
+  claim if succeeds and wanted == ranges.root { Status.note_success called }
   claim if succeeds {
     if result.has_delivered_all {
       Status.note_success called

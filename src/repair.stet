@@ -33,6 +33,10 @@ pub data Finished {
 // Runs a whole session with the peer to repair that range, and returns the report. If it fails
 // partway, the corrections so far stay saved, and the next repair has less to do.
 pub fn run(peer: settings.Peer, wanted: Range, table_name: TableName?) -> Finished {
+  claim if succeeds {
+    last converse(_, wanted, _) returned finished and result == finished
+  }
+
   socket = net.connect(peer.host, peer.port) catch e { fail Failure { why: "{e}" } }
   var connection = listener.wrap_outgoing(socket.id(), reply_timeout)
   converse(edit connection, wanted, table_name) catch e {
@@ -56,6 +60,15 @@ fn converse(edit connection: Connection, wanted: Range, table_name: TableName?) 
       if finished.is_open(range) { range.is_apart_from(wanted) }
     }
   }
+
+  // It only says that it delivered everything if the finished session does, as a whole one will.
+  claim if succeeds {
+    last Session.has_unresolved_records returned has_some
+      and result.has_delivered_all == not has_some
+  }
+
+  claim before Session.has_unresolved_records(_) { protocol.read_end_reply returned _ }
+  claim if succeeds and wanted == ranges.root { result.has_delivered_all }
 
   // It only swaps inside its range, and saves no record from outside it.
   claim before protocol.send_swap(_, named, _, _) {

@@ -256,7 +256,15 @@ spec fn is_known(record: Record, theirs: [Record]) -> Bool {
   any other in theirs { other.key == record.key and not record.is_newer_than(other) }
 }
 
-fn Session.count_in(self, range: Range) -> Int { @view.summary(range).count }
+fn Session.count_in(self, range: Range) -> Int {
+  claim every record: Record {
+    if @view.is_valid() and @view.holds(record) and range.has(record.position) { result > 0 }
+  } by {
+    state.a_held_record_is_counted(@view, record, range)
+  }
+
+  @view.summary(range).count
+}
 
 fn news_in(view: State, range: Range, theirs: [Record]) -> List<Place> {
   claim if view.has_records_in_place() {
@@ -301,7 +309,20 @@ pub fn Session.count_received(edit self, received: Size, corrected: Size) {
 }
 
 // Whether this side has records in a range that's still open, which the other side may lack.
-pub fn Session.has_unresolved_records(self) -> Bool { @open.any(range => @count_in(range) > 0) }
+pub fn Session.has_unresolved_records(self) -> Bool {
+  claim if result {
+    any range: Range { @is_open(range) }
+  }
+
+  // If it has none, each of its records was in a range that matched or was swapped.
+  claim if not result and @view.is_valid() {
+    every record: Record {
+      if @view.holds(record) { not @is_pending(record.position) }
+    }
+  }
+
+  @open.any(range => @count_in(range) > 0)
+}
 
 pub fn Session.report_text(self) -> Text {
   Report { compared, matched, sent, received, corrected } = @report

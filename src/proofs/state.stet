@@ -32,6 +32,14 @@ proof fn totals_agree(
   }
 }
 
+pub proof fn a_held_record_is_counted(state: State, record: Record, range: Range) {
+  require state.is_valid() and state.holds(record) and range.has(record.position)
+  claim state.summary(range).count > 0
+
+  rest = state.records.contents().without((record.position, record.key))
+  prove total_of(rest, it => if range.has(it.position) { 1 } else { 0 }) >= 0
+}
+
 // The table's sums over a range are the totals of a map that has just that range's digests.
 proof fn sums_over_range(state: State, range: Range, inside: SpecMap<Place, Record>) {
   require every place: Place {
