@@ -28,7 +28,7 @@ A replica with 128 MB or more still hands over all that it has confirmed when it
 
 A replica has room for one connection for each 34 MB of its memory. A SYNC takes one, and so does each call that it receives, even its own. So if five replicas may run rounds at once, give each 256 MB or more, or some calls may get `peer_failed`.
 
-With a million short rows over loopback, a repair took 4 ms when five rows differed, 7 s to fill an empty replica, and 37 s when every row differed.
+With a million short rows over loopback, a repair took 4 ms when five rows differed, 7 s to fill an empty replica, and 37 s when every row differed. In sixteen slices, that last one took about 2 s for each, and the stale replica's peak memory rose by 3 MB instead of 80 MB.
 
 ## The protocol
 Requests and replies are lines of UTF-8, with one space between words.
@@ -91,17 +91,18 @@ The proofs take the store and SHA-256 libraries on trust. Those about a table or
 | Newer is never replaced by older | No change removes a saved record, or replaces it by one that isn't newer. That's also checked at each write. A version never goes down, and a deleted row only comes back with a higher one. Of any different records for a key, exactly one is the newest. | Which of two values wins a tie. |
 | Nothing is sent from a range that matched | Once a range has matched, a session never hands over a record from it. A swap's request and its reply are built from the session's view, and from just the places in it that the session has handed over. | That each of those records is written out once, that nothing else is put on the wire, and that a record from outside the swapped ranges is refused, on both sides. |
 | A session's view is steady | Each side takes at most one view of the table in a session, and a session's view never changes. | That it's taken as the session begins, and that the summaries on the wire are the view's. |
-| Both copies end up with the newest | Each side compares with the summaries that it read from the other, and a swap saves no records but those it read. A session accepts any split or swap of open ranges that's within the limits, and only gives up a range that matched, was split or was swapped. It hands over every record there, except those that the other side has shown it has, or has newer. A record's line reads back as that record. Once each side has merged what the other handed over, both have the newest of both views in those ranges, or a later write. A REPAIR that reports has left no range open. | That these steps add up to a whole repair over a connection: the framing of the lines, that no swap's save is skipped, and that a repair with a healthy peer finishes. |
+| Both copies end up with the newest | Each side compares with the summaries that it read from the other, and a swap saves no records but those it read. A session accepts any split or swap of open ranges that's within the limits, and only gives up a range that matched, was split or was swapped. It hands over every record there, except those that the other side has shown it has, or has newer. A record's line reads back as that record. Once each side has merged what the other handed over, both have the newest of both views in those ranges, or a later write. A REPAIR that reports has left nothing open in its range, which is the whole table unless it named one. | That these steps add up to a whole repair over a connection: the framing of the lines, that no swap's save is skipped, and that a repair with a healthy peer finishes. |
+| A range's repair keeps to its range | The caller only swaps ranges inside the one asked for, only sends records from those, and saves no record from outside it. The peer hands over just the ranges that a swap names, and saves just the records that it was sent. | That the range is the one in the request, that nothing else is put on the wire, and that no range is split unless it's on the way down or inside. |
 | A confirmed write is never lost | Merging a batch leaves each of its records in the table, or a newer one. | That the reply waits for the disk, and that writes and corrections survive crashes and power failures. |
 | The report is true | Each step adds just the ranges that it compared and matched, or the records that it handed over. The counts that are added to `received` and `corrected` are a saved batch's size and its save's result. A merge counts the records that were newer, if no key comes twice. | That every swap is counted once, that a save returns its merge's count, the report's wording, and `peer_corrected`. |
 | No record moves between tables whose names differ | A session is only served after a BEGIN that was read as having this replica's name, or none if it has none. A REPAIR gives this replica's name, and only starts its session once the peer has accepted a BEGIN. | How the name is written and read, on the command line and in BEGIN, and that records only move in a session. |
 | REPAIR only reports on another replica | It only compares after a check, which passes if its count of BEGINs is unchanged, or the peer didn't know its own key. | That each BEGIN is counted and the key is recognized, so that the check catches the replica itself, and no other. |
 | A round brings the replica and its `OK` peers into step | A peer that's spared its second call misses nothing that another `OK` peer began with. That supposes that each call which succeeds brings in the peer's records, that the table keeps them, and that equal summaries mean equal records. A round makes at most twice as many calls as it has peers. A call only counts as `OK` if its repair succeeded, and two only add up to `OK` if both did. | The rule as a whole, with up to five replicas whose rounds and writes overlap, and with three under faults. That includes the order of the calls, when the table is summed to choose the second ones, that no peer gets a third, that rounds take turns, a call that runs out of memory or meets a shutdown, and the reply. |
-| STATUS never flatters | A call only notes a success for its own peer, after a whole repair, and with a time from before that repair began. The latest such time stands, and neither a failure nor another peer's call moves it. An age is the time since then, rounded up. | That the times are the steady clock's, that a finished repair has delivered all that was confirmed, that each failure is noted, and the reply. |
+| STATUS never flatters | A call only notes a success for its own peer, after a finished repair. It only notes a time if none of the records in its view is in a range that was left open, and always does after a repair of the whole table. That time is from before the repair began. The latest such time stands, and isn't moved by a failure, a success that left records out or another peer's call. An age is the time since then, rounded up. | That the times are the steady clock's, that a finished repair has delivered all that was confirmed in the ranges that it closed, that a range's repair notes a time whenever it may, that each failure is noted, and the reply. |
 
-GET's answer, the schedule, the time that shutdown takes, the limits on sessions and on silence, and the memory that a repair needs are only tested. So is the rule that a full replica with 128 MB or more can refill its peer. In src/wire.tests, a referee checks every line of real repairs, and both reports, against plain copies of the tables. Those have up to 1,000 keys, go down to the last digit, and take writes on either side at each round.
+GET's answer, the schedule, the time that shutdown takes, the limits on sessions and on silence, and the memory that a repair needs are only tested. So is the rule that a full replica with 128 MB or more can refill its peer. In src/wire.tests, a referee checks every line of real repairs, and both reports, against plain copies of the tables. Those are of the whole table or of one range, have up to 1,000 keys, go down to the last digit, and take writes on either side at each round.
 
 Two different ranges can have the same checksum by chance, about once in 2^64 comparisons. A hostile writer can arrange that in seconds, and the difference would then be missed.
 
 ## Where things are
-In src/, `records`, `ranges` and `summaries` are the values, and `state` is the saved table. `sessions` has one side of a session, and `differences` chooses where to descend. `protocol` reads and words the lines, `talk` serves a connection, `repair` calls a peer, and `identity` lets it tell if that's itself. `peers` is the list, `calls` runs one repair within the `session_limit` and notes it in `status`, `rounds` calls them all, and `schedule` does that unasked. src/proofs/ has what follows from their claims, and its lemmas. test/run.stet repairs two built replicas, test/memory.stet does so with little memory, and test/full.stet refills a peer from a replica that's full. slow/full.stet does that with 1 GB and with over a million short rows, and the gate doesn't run it. test/rounds.stet runs rounds among three built replicas.
+In src/, `records`, `ranges` and `summaries` are the values, and `state` is the saved table. `sessions` has one side of a session, and `differences` chooses where to descend. `protocol` reads and words the lines, `talk` serves a connection, `repair` calls a peer, and `identity` lets it tell if that's itself. `peers` is the list, `calls` runs one repair within the `session_limit` and notes it in `status`, `rounds` calls them all, and `schedule` does that unasked. src/proofs/ has what follows from their claims, and its lemmas. test/run.stet repairs two built replicas, at once and in slices, test/memory.stet does so with little memory, and test/full.stet refills a peer from a replica that's full. slow/full.stet does that with 1 GB and with over a million short rows, and the gate doesn't run it. test/rounds.stet runs rounds among three built replicas.
