@@ -83,24 +83,30 @@ A **report** counts the ranges that were `compared`, that `matched` and that are
 Each run of a replica makes up a random key, and answers a GET of it with `ERR own_peer`, in a session or not. If a replica is sent a BEGIN while it waits for the reply to its own, it may have called itself, so it sends that GET next. Any other replica just gives its usual reply.
 
 ## What's proved
-The proofs take the store and SHA-256 libraries on trust. Those about a table or a view are for one that this program built up from empty. Nothing checks the hashes or summaries in a data folder as it's loaded, or that a peer tells the truth.
+The proofs cover the table, and the steps that a session or a round is made of. They take the store and SHA-256 libraries on trust, and suppose that this program built the table up from empty. Nothing checks the hashes or summaries in a data folder as it's loaded, or that a peer tells the truth.
+
+Two gaps apply to all of the rules below, and are only tested:
+- **The text on the wire.** It's proved that a record's line reads back as that record. It isn't proved that requests, replies, ranges, summaries and table names are written and read correctly, or that the records chosen for a swap are each written once, with nothing else.
+- **Two replicas together.** Each side's steps are proved, but not that they add up to a whole repair over a connection, or that a repair finishes. REVIEWS.md has cases where one doesn't, for lack of memory.
 
 | Rule | Proved | Only tested |
 |-|-|-|
-| The same records give the same checksums | Each saved record's position and digest are the hashes defined above. At every depth, a range's summary is the count of its records and the sum of their digests. So the same writes give the same summaries, in any order and any batches. | How ranges and summaries are written and read as text. |
+| The same records give the same checksums | Every range's summary is the count and checksum defined above. So the same writes give the same summaries, in any order and any batches. | |
 | Newer is never replaced by older | No change removes a saved record, or replaces it by one that isn't newer. That's also checked at each write. A version never goes down, and a deleted row only comes back with a higher one. Of any different records for a key, exactly one is the newest. | Which of two values wins a tie. |
-| Nothing is sent from a range that matched | Once a range has matched, a session never hands over a record from it. A swap's request and its reply are built from the session's view, and from just the places in it that the session has handed over. | That each of those records is written out once, that nothing else is put on the wire, and that a record from outside the swapped ranges is refused, on both sides. |
-| A session's view is steady | Each side takes at most one view of the table in a session, and a session's view never changes. | That it's taken as the session begins, and that the summaries on the wire are the view's. |
-| Both copies end up with the newest | Each side compares with the summaries that it read from the other, and a swap saves no records but those it read. A session accepts any split or swap of open ranges that's within the limits, and only gives up a range that matched, was split or was swapped. It hands over every record there, except those that the other side has shown it has, or has newer. A record's line reads back as that record. Once each side has merged what the other handed over, both have the newest of both views in those ranges, or a later write. A REPAIR that reports has left nothing open in its range, which is the whole table unless it named one. | That these steps add up to a whole repair over a connection: the framing of the lines, that no swap's save is skipped, and that a repair with a healthy peer finishes. |
-| A range's repair keeps to its range | The caller only swaps ranges inside the one asked for, only sends records from those, and saves no record from outside it. The peer hands over just the ranges that a swap names, and saves just the records that it was sent. | That the range is the one in the request, that nothing else is put on the wire, and that no range is split unless it's on the way down or inside. |
-| A confirmed write is never lost | Merging a batch leaves each of its records in the table, or a newer one. | That the reply waits for the disk, and that writes and corrections survive crashes and power failures. |
-| The report is true | Each step adds just the ranges that it compared and matched, or the records that it handed over. The counts that are added to `received` and `corrected` are a saved batch's size and its save's result. A merge counts the records that were newer, if no key comes twice. | That every swap is counted once, that a save returns its merge's count, the report's wording, and `peer_corrected`. |
-| No record moves between tables whose names differ | A session is only served after a BEGIN that was read as having this replica's name, or none if it has none. A REPAIR gives this replica's name, and only starts its session once the peer has accepted a BEGIN. | How the name is written and read, on the command line and in BEGIN, and that records only move in a session. |
-| REPAIR only reports on another replica | It only compares after a check, which passes if its count of BEGINs is unchanged, or the peer didn't know its own key. | That each BEGIN is counted and the key is recognized, so that the check catches the replica itself, and no other. |
-| A round brings the replica and its `OK` peers into step | A peer that's spared its second call misses nothing that another `OK` peer began with. That supposes that each call which succeeds brings in the peer's records, that the table keeps them, and that equal summaries mean equal records. A round makes at most twice as many calls as it has peers. A call only counts as `OK` if its repair succeeded, and two only add up to `OK` if both did. | The rule as a whole, with up to five replicas whose rounds and writes overlap, and with three under faults. That includes the order of the calls, when the table is summed to choose the second ones, that no peer gets a third, that rounds take turns, a call that runs out of memory or meets a shutdown, and the reply. |
-| STATUS never flatters | A call only notes a success for its own peer, after a finished repair. It only notes a time if none of the records in its view is in a range that was left open, and always does after a repair of the whole table. That time is from before the repair began. The latest such time stands, and isn't moved by a failure, a success that left records out or another peer's call. An age is the time since then, rounded up. | That the times are the steady clock's, that a finished repair has delivered all that was confirmed in the ranges that it closed, that a range's repair notes a time whenever it may, that each failure is noted, and the reply. |
+| Nothing is sent from a range that matched | Once a range has matched, a session never chooses a record from it to send. A swap is only given the records that the session chose. | That the server refuses a record from outside the swapped ranges. |
+| A session's view is steady | Each side takes at most one view of the table in a session, and that view never changes. | That it's taken as the session begins, and that the summaries sent are the view's. |
+| Both copies end up with the newest | A range that differs stays open until it's split or swapped, and a REPAIR that reports has left none open in its range. A swap chooses all of its ranges' records, except those that the other side has shown it has, or has newer. If each side saves what the other chose, both have the newest there. Each side compares with the summaries that it was sent, and saves no records but those it was sent. | That each swap's records do get saved. |
+| A range's repair keeps to its range | The caller swaps, sends and saves nothing outside the range. The peer only chooses records from the ranges that a swap names, and only saves those that it was sent. | That the range is the one in the request, and that no range is split unless it's on the way down or inside. |
+| A confirmed write is never lost | Merging a batch into the table leaves each of its records there, or a newer one. | That each write is merged and on disk before it's confirmed, and that writes and corrections survive crashes and power failures. |
+| The report is true | Each step adds the right amounts to `compared`, `matched` and `sent`. What's added to `received` is the size of a batch that was saved, and to `corrected` the count that its save gave. Merging a batch counts just the newer records, if no key comes twice. | That every swap is counted once, that a save gives its merge's count, and `unresolved` and `peer_corrected`. |
+| No record moves between tables whose names differ | A replica only serves a session if BEGIN gave its own table's name, or neither side has one. A REPAIR gives this replica's name, and only starts its session once the peer has accepted. | That the name is the one from `--table`, and that records only move in a session. That a scheduled round gives the name too has only been tried by hand. |
+| REPAIR only reports on another replica | It compares nothing until a check has passed: either this replica counted no BEGIN while it waited for the reply to its own, or the peer didn't know this replica's random key. | That each BEGIN is counted and the key is recognized, so that the check catches the replica itself, and no other. |
+| A round brings the replica and its `OK` peers into step | The rule that chooses which peers to call again leaves out none that needs it. That supposes that a call which succeeds gives each side the other's records for good, and that equal summaries mean equal records. A round makes at most twice as many calls as it has peers, and a call only counts as a success if its repair finished. | The rule as a whole, with up to five replicas whose rounds and writes overlap, and with three under faults. That includes that the second calls are made, that a peer is only listed as `OK` if all of its calls succeeded, that none gets a third, that rounds take turns, and a call that runs out of memory or meets a shutdown. |
+| STATUS never flatters | A peer's `age` only moves after a finished repair with that peer, which left none of this replica's records in an unresolved range. A repair of the whole table always counts. The age runs from before the latest such repair began, and is rounded up. | That a finished repair has delivered all that was confirmed in the ranges that it dealt with, that a range's repair moves the age whenever it may, that each failure is noted, and that the times come from the steady clock. |
 
-GET's answer, the schedule, the time that shutdown takes, the limits on sessions and on silence, and the memory that a repair needs are only tested. So is the rule that a full replica with 128 MB or more can refill its peer. In src/wire.tests, a referee checks every line of real repairs, and both reports, against plain copies of the tables. Those are of the whole table or of one range, have up to 1,000 keys, go down to the last digit, and take writes on either side at each round.
+GET's answer, the schedule, the time that shutdown takes, the limits on sessions and on silence, and the memory that a repair needs are only tested. So is the rule that a full replica with 128 MB or more can refill its peer, and only with rows of one size. With both short and large rows it can fail for about a minute, as REVIEWS.md shows.
+
+In src/wire.tests, a referee checks every line of real repairs, and both reports, against plain copies of the tables. Those repairs are of the whole table or of one range, have up to 1,000 keys, go down to the last digit, and have writes arrive on either side at each step.
 
 Two different ranges can have the same checksum by chance, about once in 2^64 comparisons. A hostile writer can arrange that in seconds, and the difference would then be missed.
 
