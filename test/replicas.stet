@@ -44,11 +44,52 @@ pub fn discard(take server: exec.Child, port: net.Port) {
   io.remove_tree("data-{port}")
 }
 
-pub fn ask(port: net.Port, request: Str) -> Text {
+// It still takes connections, and answers none until it's thawed.
+pub fn freeze(server: exec.Child) {
+  if Exec.signal(server, :stop, false) is not :done { panic("a replica didn't freeze") }
+}
+
+pub fn thaw(server: exec.Child) {
+  if Exec.signal(server, :cont, false) is not :done { panic("a replica didn't thaw") }
+}
+
+// A connection, which stays open until this is dropped.
+pub unique type Client { socket: net.Conn, connection: listener.Connection }
+
+pub fn Client.new(port: net.Port, timeout: Duration = 5m) -> Client {
   socket = net.connect("127.0.0.1", port)
-  var connection = listener.wrap_outgoing(socket.id(), 5m)
-  connection.send(request)
-  connection.read_line(256).utf8_lossy()
+  connection = listener.wrap_outgoing(socket.id(), timeout)
+  Client { socket, connection }
+}
+
+pub fn Client.send(edit self, request: Str) {
+  @connection.send(request)
+  @connection.flush()
+}
+
+pub fn Client.read_line(edit self) -> Text { @connection.read_line(70_000).utf8_lossy() }
+
+// The next lines have to be these.
+pub fn Client.expect_lines(edit self, expected: Str) {
+  for wanted in expected.lines() {
+    line = @read_line()
+    if line != wanted {
+      Log.line("expected {wanted.first_bytes(80)}, and got {line.first_bytes(80)}")
+      panic("a reply is wrong")
+    }
+  }
+}
+
+pub fn Client.check(edit self, request: Str, expected: Str) {
+  @send("{request}\n")
+  @expect_lines(expected)
+}
+
+// Returns the first line of the reply.
+pub fn ask(port: net.Port, request: Str) -> Text {
+  var client = Client(port)
+  client.send(request)
+  client.read_line()
 }
 
 pub fn write(port: net.Port, count: Int, line: fn(Int) -> Text, batch_size: Int = 256) {
