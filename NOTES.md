@@ -1,7 +1,7 @@
 # Notes
 
 ## Open questions
-- Is it right that a repair in slices may leave `age` in STATUS as it was? The ticket on ranges has such a repair show in STATUS like any other call, but rule 12 forbids a new `age` while some of this replica's records may not have reached the peer. So it always gives `last=ok`, and only moves `age` if this replica had no record in a range that it left unresolved. If writes arrive between the slices, it may take a whole REPAIR to move it.
+None.
 
 ## Rules that must always hold
 1. The same records always give the same checksums, whatever order they arrived in.
@@ -20,6 +20,7 @@
 
 ## Other rules
 - A range is of the keys' hashes, so you can't repair just the keys from `a` to `f`.
+- A range's repair may leave `age` in STATUS as it was. If writes arrive between the slices, it may take a whole REPAIR to move it.
 - A range's repair only counts as `unresolved` what it met on the way down, so one of those may stand for many differing records.
 - Writers choose versions, however high. One that's far too high holds its key until a higher one is written, and a deletion at 2^63 - 1 holds it for good.
 - A deletion marker is never dropped.
@@ -39,6 +40,7 @@
 - What a failed call had already brought in may only reach the other peers in the next round.
 - Rounds that are waiting run in the order that they were asked for, scheduled or not.
 - Once a replica is told to stop, a round starts no more calls. A peer that was still due one is listed as `ERR peer_failed`.
+- A SYNC or a REPAIR whose client has hung up still runs, and counts toward the limit on clients' calls until it ends.
 - `busy` in a round or in STATUS means that this replica had eight sessions running. A peer that's busy gives `peer_failed`, as it does to REPAIR.
 - A session is cut off after 30 minutes. A REPAIR, or one call of a round, counts as a session on both sides.
 - A connection is closed if it's silent for 60 s. REPAIR gives up on a peer that's silent for 30 s, or that it can't reach in 10 s.

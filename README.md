@@ -28,6 +28,8 @@ A replica with 128 MB or more still hands over all that it has confirmed when it
 
 A replica has room for one connection for each 34 MB of its memory. A SYNC takes one, and so does each call that it receives, even its own. So if five replicas may run rounds at once, give each 256 MB or more, or some calls may get `peer_failed`.
 
+Clients' SYNCs and REPAIRs, running or waiting, may together take half of those connections, rounded up, which is four in 256 MB. A further one gets `ERR busy` at once, unless it's due another refusal. It calls nobody, leaves STATUS as it was, and keeps its connection open. Scheduled rounds don't count.
+
 With a million short rows over loopback, a repair took 4 ms when five rows differed, 7 s to fill an empty replica, and 37 s when every row differed. In sixteen slices, that last one took about 2 s for each, and the stale replica's peak memory rose by 3 MB instead of 80 MB.
 
 ## The protocol
@@ -72,7 +74,7 @@ A **report** counts the ranges that were `compared`, that `matched` and that are
 | `not_open`, `too_deep` | The range isn't open, or has no parts |
 | `too_many` | The server has over 256 records in those ranges, or the split could leave over 65,536 ranges open |
 | `no_session`, `in_session` | The request belongs in the other of the two tables above |
-| `busy` | Eight sessions are running. Or there's no room for the connection, which is then closed |
+| `busy` | Eight sessions are running, or SYNCs and REPAIRs have their half of the connections. Or there's no room for the connection, which is then closed |
 | `wrong_table` | The two sides' table names differ, in a BEGIN or a REPAIR. No session has begun |
 | `no_peer`, `which_peer` | There's no such `--peer`, or there are several and REPAIR named none |
 | `own_peer` | The peer leads back to this replica |
@@ -111,4 +113,4 @@ In src/wire.tests, a referee checks every line of real repairs, and both reports
 Two different ranges can have the same checksum by chance, about once in 2^64 comparisons. A hostile writer can arrange that in seconds, and the difference would then be missed.
 
 ## Where things are
-In src/, `records`, `ranges` and `summaries` are the values, and `state` is the saved table. `sessions` has one side of a session, and `differences` chooses where to descend. `protocol` reads and words the lines, `talk` serves a connection, `repair` calls a peer, and `identity` lets it tell if that's itself. `peers` is the list, `calls` runs one repair within the `session_limit` and notes it in `status`, `rounds` calls them all, and `schedule` does that unasked. src/proofs/ has what follows from their claims, and its lemmas. test/run.stet repairs two built replicas, at once and in slices, test/memory.stet does so with little memory, and test/full.stet refills a peer from a replica that's full. slow/full.stet does that with 1 GB and with over a million short rows, and the gate doesn't run it. test/rounds.stet runs rounds among three built replicas.
+In src/, `records`, `ranges` and `summaries` are the values, and `state` is the saved table. `sessions` has one side of a session, and `differences` chooses where to descend. `protocol` reads and words the lines, `talk` serves a connection, `repair` calls a peer, and `identity` lets it tell if that's itself. `peers` is the list, `calls` runs one repair within the `session_limit` and notes it in `status`, `rounds` calls them all, and `schedule` does that unasked. src/proofs/ has what follows from their claims, and its lemmas. test/run.stet repairs two built replicas, at once and in slices, test/memory.stet does so with little memory, and test/full.stet refills a peer from a replica that's full. slow/full.stet does that with 1 GB and with over a million short rows, and the gate doesn't run it. test/rounds.stet runs rounds among three built replicas, and test/callers.stet has many clients ask for them at once.

@@ -3,6 +3,7 @@ import error
 import net
 import server/listener { Connection }
 import server/saved_state
+import server/slots
 import ./calls
 import ./identity { ThisReplica }
 import ./peers { Peer }
@@ -72,7 +73,7 @@ fn serve_requests(edit connection: Connection, listed: [Peer], table_name: Table
       :sync if listed.is_empty() => "ERR no_peer"
       :sync => {
         connection.flush()
-        rounds.reply(listed, rounds.run(listed, table_name))
+        within_call_limit(() => rounds.reply(listed, rounds.run(listed, table_name)))
       }
       :status => status_text(listed)
     }
@@ -93,10 +94,17 @@ fn look_up(key: Str) -> Text {
 
 fn call_peer(listed: [Peer], name: Text?, wanted: Range, table_name: TableName?) -> Text {
   peer = peers.choose(listed, name) catch unchosen { return "ERR {unchosen.name}" }
-  "OK {calls.call(peer, wanted, table_name).text}" catch kind {
+  within_call_limit(() => "OK {calls.call(peer, wanted, table_name).text}") catch kind {
     if kind is :not_saved | :unsure { fail kind }  // These close the connection, as after a write.
     "ERR {kind.name}"
   }
+}
+
+// A SYNC or a REPAIR keeps its connection for as long as a peer makes it wait. So they only get
+// half of the connections, and the rest stay free for reads and writes.
+fn within_call_limit<E>(reply: fn() -> Text fails E) -> Text fails E {
+  half = options.effective_max_connections().ceil_div(2)
+  slots.try_run(slots.Limit { name: "calls", max_per_key: half }, "", reply) else "ERR busy"
 }
 
 fn status_text(listed: [Peer]) -> Text {
