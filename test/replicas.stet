@@ -85,11 +85,15 @@ pub fn Client.check(edit self, request: Str, expected: Str) {
   @expect_lines(expected)
 }
 
+pub fn Client.ask(edit self, request: Str) -> Text {
+  @send(request)
+  @read_line()
+}
+
 // Returns the first line of the reply.
 pub fn ask(port: net.Port, request: Str) -> Text {
   var client = Client(port)
-  client.send(request)
-  client.read_line()
+  client.ask(request)
 }
 
 pub fn write(port: net.Port, count: Int, line: fn(Int) -> Text, batch_size: Int = 256) {
@@ -111,11 +115,15 @@ pub fn write_until_full(port: net.Port, line: fn(Int) -> Text, batch_size: Int) 
 
 // Returns false if the replica says that it didn't save them.
 fn write_batch(port: net.Port, first: Int, size: Int, line: fn(Int) -> Text) -> Bool {
-  var request = "BATCH {size}\n"
-  for i in first..first + size { request.add("{line(i)}\n") }
-  reply = ask(port, request)
+  reply = ask(port, batch(first, size, line))
   if reply != "OK {size}" and reply != "ERR not_saved" { panic("a batch got the wrong reply") }
   reply == "OK {size}"
+}
+
+pub fn batch(first: Int, size: Int, line: fn(Int) -> Text) -> Text {
+  var request = "BATCH {size}\n"
+  for i in first..first + size { request.add("{line(i)}\n") }
+  request
 }
 
 pub fn repair(title: Str, port: net.Port, expected: Str) {
