@@ -12,7 +12,7 @@ None.
 6. A write or a correction that was confirmed is never lost.
 7. The report says what was really compared, sent and corrected.
 8. No session or repair moves a record between replicas whose table names differ.
-9. A replica with 128 MB or more can hand all that it has confirmed to an empty peer that has room, whatever the size of the rows and whichever side calls, and also after a restart with the same memory. Below 160 MB, that holds only if no batch was over 8 MB.
+9. A replica with 128 MB or more can hand all that it has confirmed to an empty peer that has room, at the first try, whatever the mix of sizes and whichever side calls, and also after a restart with the same memory. Below 160 MB, that holds only if no batch was over 8 MB.
 10. REPAIR answers `OK` only after comparing with another replica.
 11. After a round, this replica and every peer listed as `OK` have the newest of all that any of them had when it began, whatever other rounds and writes go on.
 12. STATUS never flatters: all that this replica had confirmed `age` seconds ago has reached that peer, or something newer has.

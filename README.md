@@ -24,7 +24,7 @@ Give each table a name with `--table NAME`, so that a mistyped `--peer` can't mi
 
 There's no sign-in or encryption, so listen only on a network that you trust.
 
-A replica with 128 MB or more still hands over all that it has confirmed when it's full, and large values take at least half of its memory by then. Below 160 MB, those promises hold only if no batch was over 8 MB. After larger ones it may refuse writes sooner, or stall and reset every request for about a minute. Nothing is lost, and a restart clears the stall.
+A replica with 128 MB or more still hands over all that it has confirmed when it's full, and large values take at least half of its memory by then. Below 160 MB, those promises hold only if no batch was over 8 MB. After larger ones it may refuse writes sooner, or stall and reset every request for about a minute. Nothing is lost, and a restart clears the stall. A small replica that fills up after large batches pauses once to rewrite its log, for a second or two in 256 MB.
 
 A replica has room for one connection for each 34 MB of its memory. A SYNC takes one, and so does each call that it receives, even its own. So if five replicas may run rounds at once, give each 256 MB or more, or some calls may get `peer_failed`.
 
@@ -106,11 +106,11 @@ Two gaps apply to all of the rules below, and are only tested:
 | A round brings the replica and its `OK` peers into step | The rule that chooses which peers to call again leaves out none that needs it. That supposes that a call which succeeds gives each side the other's records for good, and that equal summaries mean equal records. A round makes at most twice as many calls as it has peers, and a call only counts as a success if its repair finished. | The rule as a whole, with up to five replicas whose rounds and writes overlap, and with three under faults. That includes that the second calls are made, that a peer is only listed as `OK` if all of its calls succeeded, that none gets a third, that rounds take turns, and a call that runs out of memory or meets a shutdown. |
 | STATUS never flatters | A peer's `age` only moves after a finished repair with that peer, which left none of this replica's records in an unresolved range. A repair of the whole table always counts. The age runs from before the latest such repair began, and is rounded up. | That a finished repair has delivered all that was confirmed in the ranges that it dealt with, that a range's repair moves the age whenever it may, that each failure is noted, and that the times come from the steady clock. |
 
-GET's answer, the schedule, the time that shutdown takes, the limits on sessions and on silence, and the memory that a repair needs are only tested. So is the rule that a full replica with 128 MB or more can refill its peer, and only with rows of one size. With both short and large rows it can fail for about a minute, as REVIEWS.md shows.
+GET's answer, the schedule, the time that shutdown takes, the limits on sessions and on silence, and the memory that a repair needs are only tested. So is the rule that a full replica with 128 MB or more can refill its peer.
 
 In src/wire.tests, a referee checks every line of real repairs, and both reports, against plain copies of the tables. Those repairs are of the whole table or of one range, have up to 1,000 keys, go down to the last digit, and have writes arrive on either side at each step.
 
 Two different ranges can have the same checksum by chance, about once in 2^64 comparisons. A hostile writer can arrange that in seconds, and the difference would then be missed.
 
 ## Where things are
-In src/, `records`, `ranges` and `summaries` are the values, and `state` is the saved table. `sessions` has one side of a session, and `differences` chooses where to descend. `protocol` reads and words the lines, `talk` serves a connection, `repair` calls a peer, and `identity` lets it tell if that's itself. `peers` is the list, `calls` runs one repair within the `session_limit` and notes it in `status`, `rounds` calls them all, and `schedule` does that unasked. src/proofs/ has what follows from their claims, and its lemmas. test/run.stet repairs two built replicas, at once and in slices, test/memory.stet does so with little memory, and test/full.stet refills a peer from a replica that's full. slow/full.stet does that with 1 GB and with over a million short rows, and the gate doesn't run it. test/rounds.stet runs rounds among three built replicas, and test/callers.stet has many clients ask for them at once.
+In src/, `records`, `ranges` and `summaries` are the values, and `state` is the saved table, whose log `rewrites` keeps from stalling a full replica. `sessions` has one side of a session, and `differences` chooses where to descend. `protocol` reads and words the lines, `talk` serves a connection, `repair` calls a peer, and `identity` lets it tell if that's itself. `peers` is the list, `calls` runs one repair within the `session_limit` and notes it in `status`, `rounds` calls them all, and `schedule` does that unasked. src/proofs/ has what follows from their claims, and its lemmas. test/run.stet repairs two built replicas, at once and in slices, test/memory.stet does so with little memory, and test/full.stet and test/mixed.stet refill a peer from a replica that's full. slow/full.stet does that with 1 GB and with over a million short rows, and the gate doesn't run it. test/rounds.stet runs rounds among three built replicas, and test/callers.stet has many clients ask for them at once.

@@ -12,6 +12,7 @@ import server/saved_state
 import ./identity { Identity, ThisReplica }
 import ./peers { Peer }
 import ./protocol { TableName }
+import ./rewrites { Backlog, Rewrites }
 import ./rounds { RoundTurn }
 import ./schedule
 import ./state { database }
@@ -44,6 +45,7 @@ fn main() {
   with saved_state.Store = database.open_in(data),
       ThisReplica = Identity(),
       Status = CallHistory(),
+      Rewrites = Backlog(),
       RoundTurn = semaphore.Semaphore(1) {
     database.upkeep().run(() => listen(options.listen, listed, table_name, pause))
   }
@@ -87,7 +89,9 @@ fn listen(address: net.Address, listed: [Peer], table_name: TableName?, pause: D
     connection => talk.handle_connection(edit connection, listed, table_name),
     talk.send_goodbye,
     background: () => {
-      if pause is some(time) { schedule.run(time, listed, table_name) }
+      _ = tasks.all(rewrites.run, () => {
+        if pause is some(time) { schedule.run(time, listed, table_name) }
+      })
     },
   )
   if not has_listened { tasks.quit(1) }

@@ -53,6 +53,11 @@ pub fn Record.new(key: RecordKey, version: Version, take content: Content) -> Re
   Record { key, version, content, position: ranges.position_of(key), digest }
 }
 
+// The bytes in its key and value.
+pub fn Record.size(self) -> Int {
+  @key.size + if @content is :row(value) { value.size } else { 0 }
+}
+
 // Ties are settled by content and not by arrival, so that every replica keeps the same record.
 pub fn Record.is_newer_than(self, other: Record) -> Bool {
   claim if @version != other.version { result == (@version > other.version) }

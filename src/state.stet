@@ -4,6 +4,7 @@ import server/saved_state
 import server/store
 import ./ranges { Position, Range }
 import ./records { Record }
+import ./rewrites { Rewrites }
 import ./summaries { Summary }
 
 part proofs/merges, proofs/state
@@ -280,5 +281,8 @@ spec fn has_each_key_once(batch: [Record]) -> Bool {
 pub fn save(batch: [Record]) -> Size {
   proved require records.have_right_hashes(batch)
 
-  database.change(rules.no_caller(), (state, _) => state.merge_all(batch))
+  rewrites.finish_if_too_costly()
+  kept = database.change(rules.no_caller(), (state, _) => state.merge_all(batch))
+  if kept > 0 { Rewrites.note_change(batch.sum(record => record.size())) }
+  kept
 }
