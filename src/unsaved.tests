@@ -1,0 +1,62 @@
+// Repairs in which a replica can't save. "sick" and "well" are on machines of their own.
+import net
+import server/listener
+import server/scenarios { host, TestHost }
+import ./trio { with_no_replicas }
+
+with scenarios
+
+table Machine | peer: Str {
+  sick        | "well:7000"
+  well        | "sick:7000"
+}
+
+fn with_pair(scene: fn()) {
+  with_no_replicas(() => {
+    for machine in Machine.all {
+      machine.host().start_service("--listen 0.0.0.0:7000 --peer {machine.peer}")
+    }
+
+    scene()
+  })
+}
+
+fn Machine.host(self) -> TestHost { host(@name) }
+
+// Returns the last of that many lines of the reply.
+fn Machine.ask(self, request: Str, lines: Size = 1) -> Text {
+  @host().run_function(() => exchange(request, lines) catch _ { "no reply" })
+}
+
+fn exchange(request: Str, lines: Size) -> Text {
+  socket = net.connect("127.0.0.1", 7000)
+  var connection = listener.wrap_outgoing(socket.id(), 5m)
+  connection.send("{request}\n")
+  for _ in 1..lines { connection.skip_line() }
+  connection.read_line(256).utf8_lossy()
+}
+
+fn Machine.load(self, lines: [Text]) {
+  for batch in lines.chunks(256) {
+    expect @ask("BATCH {batch.size}\n{batch.join("\n")}").starts_with("OK ")
+  }
+}
+
+test "a replica whose disk is full hands over all of its rows in one repair" {
+  set_time_limit(120s)
+  with_pair(() => {
+    Machine.sick.load(List.filled_by(10_000, i => "PUT k{i} 1 {"v".repeat(100)}"))
+    Machine.well.load(List.filled_by(200, i => "PUT new{i} 1 {"n".repeat(100)}"))
+    Machine.sick.host().set_disk_fault(:full)
+    expect Machine.sick.ask("PUT pear 1 green") == "ERR not_saved"
+
+    (caller, word) = each((Machine.well, "peer_failed"), (Machine.sick, "not_saved"))
+    expect caller.ask("REPAIR") == "ERR {word}"
+    expect caller.ask("STATUS", lines: 2) == "{caller.peer} last={word} age=never"
+    expect Machine.well.ask("SUM *") == "OK 10200:065ee3db172ce56b"
+    expect Machine.sick.ask("SUM *") == "OK 10000:9959f4de31231f0f"
+
+    Machine.sick.host().set_disk_fault(:ok)
+    expect Machine.sick.ask("REPAIR").ends_with(" corrected=200 peer_corrected=0")
+  })
+}
