@@ -2,6 +2,8 @@
 import net
 import server/listener
 import server/scenarios { host, TestHost }
+import ./plain { PlainTable }
+import ./samples { numbered_rows, Write }
 import ./trio { with_no_replicas }
 
 with scenarios
@@ -58,5 +60,49 @@ test "a replica whose disk is full hands over all of its rows in one repair" {
 
     Machine.sick.host().set_disk_fault(:ok)
     expect Machine.sick.ask("REPAIR").ends_with(" corrected=200 peer_corrected=0")
+  })
+}
+
+// These rows make a repair take several swaps. Each side has them at that version, if at all.
+data Holding { writes: List<Write>, version_of_rows: samples.SmallVersion? }
+
+fn Holding.lines(self) -> List<Text> {
+  rows = if @version_of_rows is some(version) { numbered_rows(300, version) } else { [] }
+  rows + @writes.map(write => write.line())
+}
+
+type DiskTrouble = full | failing
+
+test "the peer gets all that's newer in the range, and the call only succeeds if nothing was due" (
+  on_sick: Holding,
+  on_well: Holding,
+  caller: Machine,
+  trouble: DiskTrouble,
+  is_whole: Bool,
+) {
+  set_time_limit(120s)
+  with_pair(() => {
+    Machine.sick.load(on_sick.lines())
+    Machine.well.load(on_well.lines())
+    Machine.sick.host().set_disk_fault(if trouble is :full { :full } else { :error })
+    range: Text = if is_whole { "*" } else { "6*" }
+    reply = caller.ask("REPAIR {caller.peer} {range}")
+
+    (sick, well) = (PlainTable(on_sick.lines()), PlainTable(on_well.lines()))
+    handed_over = PlainTable(well.lines() + sick.within([range]).lines())
+    expect Machine.well.ask("SUM *") == "OK {handed_over.summary("*")}"
+    expect Machine.sick.ask("SUM *") == "OK {sick.summary("*")}"
+
+    if well.within([range]).news_for(sick).is_empty() {
+      given = sick.within([range]).news_for(well).size
+      (ours, theirs) = if caller is :sick { (0, given) } else { (given, 0) }
+      expect reply.ends_with(" corrected={ours} peer_corrected={theirs}")
+      return
+    }
+
+    own_word: Text = if trouble is :full { "not_saved" } else { "unsure" }
+    word: Text = if caller is :sick { own_word } else { "peer_failed" }
+    expect reply == "ERR {word}"
+    expect caller.ask("STATUS", lines: 2) == "{caller.peer} last={word} age=never"
   })
 }
