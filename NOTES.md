@@ -12,11 +12,12 @@ None.
 6. A write or a correction that was confirmed is never lost.
 7. The report says what was really compared, sent and corrected.
 8. No session or repair moves a record between replicas whose table names differ.
-9. A replica with 128 MB or more can hand all that it has confirmed to an empty peer that has room, at the first try, whatever the mix of sizes and whichever side calls, and also after a restart with the same memory. Below 160 MB, that holds only if no batch was over 8 MB.
+9. A replica with 128 MB or more can hand all that it has confirmed to an empty peer that has room, at the first try, whatever the mix of sizes and whichever side calls, and also after a restart with the same memory. If it can't save, one repair still gives a peer that has room all of its newer records in the range. Below 160 MB, these hold only if no batch was over 8 MB.
 10. REPAIR answers `OK` only after comparing with another replica.
 11. After a round, this replica and every peer listed as `OK` have the newest of all that any of them had when it began, whatever other rounds and writes go on.
 12. STATUS never flatters: all that this replica had confirmed `age` seconds ago has reached that peer, or something newer has.
 13. A range's repair sends and changes no record outside that range, on either side.
+14. A repair only answers `OK` if both sides saved all that they were due. Nothing unsaved is confirmed or counted as corrected.
 
 ## Other rules
 - A range is of the keys' hashes, so you can't repair just the keys from `a` to `f`.
@@ -31,6 +32,7 @@ None.
 - A batch is limited to 256 records and not in bytes, so it can have 17 MB.
 - A write that arrives during a session reaches the other copy in the next repair.
 - Each swap is saved as it arrives. A repair that breaks off keeps its corrections, and the next one does the rest.
+- A SWAP gets its listing even if its records couldn't be saved, so only END's `OK` confirms them. Once the disk has failed, a session saves nothing more.
 - A swap with a record from outside its ranges saves nothing. The server answers `ERR malformed`, and a REPAIR whose peer sent one fails with `ERR peer_failed`.
 - A build from before `--table` counts as unnamed, and doesn't know the word `wrong_table`. So a REPAIR between it and a named replica moves nothing, but gives `ERR peer_failed`, whichever calls.
 - A BEGIN inside a session gets `ERR in_session`, whichever table it names.

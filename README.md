@@ -55,6 +55,8 @@ Requests and replies are lines of UTF-8, with one space between words.
 
 A **range's repair** lets you take a large one in slices, such as `0*` to `f*`, or mend one key first by the start of its hash. It compares `*`, and splits each range on the way down to the one asked for. It's done if one of those matches, and otherwise repairs that range in both directions. No record outside it is sent or changed. `compared` and `matched` include the way down, and `unresolved` counts the ranges outside that were found to differ and were left alone.
 
+A replica that **can't save**, for lack of disk or memory, still hands over its own records. The repair goes through its whole range, so a peer that has room gets all that's newer there. If anything went unsaved, the call then fails, with `not_saved` or `unsure` if that was the caller, and otherwise with `peer_failed`.
+
 A **round** repairs the whole table with each peer in list order, and then once more with those that may have missed a later peer's records. A peer whose call fails isn't called again in that round. Its line is `peer ERR word`, with the word that REPAIR would have given, and the log says why. The others get `peer OK corrected=c peer_corrected=p`, added over their calls. They and this replica then have the newest of all that any of them had when the round began. The reply is `OK n` if some peer succeeded, and every one that didn't is `own_peer`. The connection stays open in any case. A replica runs one round at a time, so a SYNC waits for any that's running, and other requests are served meanwhile.
 
 STATUS lists the peers in order, and covers the calls that this replica has made since it started. `last` is `ok` or the error's word, for the call that ended last, or `none`. `age` is the time since the start of the most recently started call that succeeded, rounded up, or `never`. So all that this replica had confirmed that long ago has reached the peer, or something newer has. To keep that true, a range's repair only counts toward `age` if this replica had no record in the ranges that it left unresolved, as when `unresolved=0`. It gives `last=ok` either way.
@@ -65,7 +67,7 @@ In a session, a range that's found to differ is **open** until it's split or swa
 |-|-|-|
 | `SPLIT range` and 16 summaries, on one line | Compares the parts of an open range | `OK` and 16 summaries |
 | `SWAP n range…`, and n records | Takes the caller's records in these open ranges, and saves the newer ones. Each side may have 256 there | a listing of those that the caller lacks or has older |
-| `END` | Ends the session | `OK report` |
+| `END` | Ends the session, and confirms that its swaps were saved | `OK report`, or `ERR not_saved` or `ERR unsure` if one wasn't |
 
 A **report** counts the ranges that were `compared`, that `matched` and that are still open (`unresolved`). Then it counts the records that this side `sent`, `received` and `corrected`, meaning saved because they were newer.
 
@@ -113,4 +115,4 @@ In src/wire.tests, a referee checks every line of real repairs, and both reports
 Two different ranges can have the same checksum by chance, about once in 2^64 comparisons. A hostile writer can arrange that in seconds, and the difference would then be missed.
 
 ## Where things are
-In src/, `records`, `ranges` and `summaries` are the values, and `state` is the saved table, whose log `rewrites` keeps from stalling a full replica. `sessions` has one side of a session, and `differences` chooses where to descend. `protocol` reads and words the lines, `talk` serves a connection, `repair` calls a peer, and `identity` lets it tell if that's itself. `peers` is the list, `calls` runs one repair within the `session_limit` and notes it in `status`, `rounds` calls them all, and `schedule` does that unasked. src/proofs/ has what follows from their claims, and its lemmas. test/run.stet repairs two built replicas, at once and in slices, test/memory.stet does so with little memory, and test/full.stet and test/mixed.stet refill a peer from a replica that's full. slow/full.stet does that with 1 GB and with over a million short rows, and the gate doesn't run it. test/rounds.stet runs rounds among three built replicas, and test/callers.stet has many clients ask for them at once.
+In src/, `records`, `ranges` and `summaries` are the values, and `state` is the saved table, whose log `rewrites` keeps from stalling a full replica. `sessions` has one side of a session, `corrections` saves what it receives, and `differences` chooses where to descend. `protocol` reads and words the lines, `talk` serves a connection, `repair` calls a peer, and `identity` lets it tell if that's itself. `peers` is the list, `calls` runs one repair within the `session_limit` and notes it in `status`, `rounds` calls them all, and `schedule` does that unasked. src/proofs/ has what follows from their claims, and its lemmas. test/run.stet repairs two built replicas, at once and in slices, test/memory.stet does so with little memory, and test/full.stet and test/mixed.stet refill a peer from a replica that's full. test/unsaved.stet does so when the peer has rows of its own. slow/full.stet does that with 1 GB and with over a million short rows, and the gate doesn't run it. test/rounds.stet runs rounds among three built replicas, and test/callers.stet has many clients ask for them at once.

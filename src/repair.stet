@@ -4,6 +4,7 @@ import net
 import settings
 import server/listener { Connection }
 import server/saved_state
+import ./corrections { Corrections }
 import ./differences { Difference }
 import ./identity { ThisReplica }
 import ./protocol { TableName }
@@ -34,26 +35,39 @@ pub data Finished {
 // partway, the corrections so far stay saved, and the next repair has less to do.
 pub fn run(peer: settings.Peer, wanted: Range, table_name: TableName?) -> Finished {
   claim if succeeds {
-    last converse(_, wanted, _) returned finished and result == finished
+    last converse(_, _, wanted, _) returned finished and result == finished
   }
 
   socket = net.connect(peer.host, peer.port) catch e { fail Failure { why: "{e}" } }
   var connection = listener.wrap_outgoing(socket.id(), reply_timeout)
-  converse(edit connection, wanted, table_name) catch e {
+  var saver = Corrections()
+  converse(edit connection, edit saver, wanted, table_name) catch e {
+    // This came first, whatever went wrong afterward.
+    if saver.unsaved is some(cause) { fail failure_to_save(cause) }
+
     match e {
       listener.EndReason(reason) => fail Failure { why: "{reason}" }
       protocol.Refused(refused) => fail Failure { why: "it answered ERR {refused.word}" }
       protocol.Malformed(_) | sessions.Refusal(_) => fail Failure { why: "it broke the protocol" }
       Failure(failure) => fail failure
-      error.Error(cause) => fail Failure {
-        kind: if cause.had_no_effect() { :not_saved } else { :unsure },
-        why: "can't save a change: {cause}",
-      }
+      error.Error(cause) => fail failure_to_save(cause)
     }
   }
 }
 
-fn converse(edit connection: Connection, wanted: Range, table_name: TableName?) -> Finished {
+fn failure_to_save(cause: error.Error) -> Failure {
+  Failure {
+    kind: if cause.had_no_effect() { :not_saved } else { :unsure },
+    why: "can't save a change: {cause}",
+  }
+}
+
+fn converse(
+  edit connection: Connection,
+  edit saver: Corrections,
+  wanted: Range,
+  table_name: TableName?,
+) -> Finished {
   // Whatever the peer answers, a repair that reports has left nothing open in its range.
   claim before Session.report_text(finished) {
     every range: Range {
@@ -86,7 +100,7 @@ fn converse(edit connection: Connection, wanted: Range, table_name: TableName?) 
   claim before Session.new(_, _) { rule_out_self returned _ }
 
   // It never takes a second view of the table.
-  claim saved_state.Database.state.calls.size <= 1
+  claim saved_state.Database.state.calls.size <= 1 except [state.has_saved]
 
   // It compares with the summaries that the peer sent, and saves the records that the peer sent.
   claim before Session.new(_, compared) {
@@ -111,10 +125,13 @@ fn converse(edit connection: Connection, wanted: Range, table_name: TableName?) 
       and outgoing == listed
   }
 
-  // What it counts as received has been saved.
+  // It counts what it was given to save, and only reports if all of that was saved.
+  claim if succeeds { saver.unsaved is none }
   claim before Session.count_received(_, received, corrected) {
     (last protocol.read_swap_reply returned incoming and received == incoming.size)
-      and (last state.save(batch) returned kept and corrected == kept and received == batch.size)
+      and (last Corrections.save(_, batch) returned kept
+        and corrected == kept
+        and received == batch.size)
   }
 
   view = database.state()
@@ -124,7 +141,8 @@ fn converse(edit connection: Connection, wanted: Range, table_name: TableName?) 
   var session = Session(view, theirs)
   at_root = differences.among([ranges.root], [ours], [theirs])
   found = approach(edit connection, edit session, at_root, wanted)
-  descend(edit connection, edit session, found)
+  descend(edit connection, edit session, edit saver, found)
+  saver.confirm()
 
   connection.send("END\n")
   peer_corrected = protocol.read_end_reply(edit connection)
@@ -215,7 +233,12 @@ spec fn leaves_open_only(session: Session, found: [Difference], wanted: Range) -
 }
 
 // Swaps the differences that are narrow enough, and splits the others, depth first.
-fn descend(edit connection: Connection, edit session: Session, found: [Difference]) {
+fn descend(
+  edit connection: Connection,
+  edit session: Session,
+  edit saver: Corrections,
+  found: [Difference],
+) {
   // It closes each of them, and whatever it opens on the way.
   claim if succeeds {
     every range: Range {
@@ -244,7 +267,7 @@ fn descend(edit connection: Connection, edit session: Session, found: [Differenc
       }
     }
 
-    swap_records(edit connection, edit session, chosen)
+    swap_records(edit connection, edit session, edit saver, chosen)
   }
 
   wide = found.filter(it => not it.is_ready_to_swap()).map(it => it.range)
@@ -263,7 +286,7 @@ fn descend(edit connection: Connection, edit session: Session, found: [Differenc
     narrower = split_all(edit connection, edit session, round)
 
     // allow(may-not-terminate): Each call is one level deeper, and the tree has 15 below its root.
-    descend(edit connection, edit session, narrower)
+    descend(edit connection, edit session, edit saver, narrower)
   }
 }
 
@@ -318,7 +341,12 @@ fn split_all(
   found
 }
 
-fn swap_records(edit connection: Connection, edit session: Session, chosen: [Range]) {
+fn swap_records(
+  edit connection: Connection,
+  edit session: Session,
+  edit saver: Corrections,
+  chosen: [Range],
+) {
   claim if succeeds {
     every range: Range {
       session.is_open(range) == ((old session).is_open(range) and not chosen.has(range))
@@ -339,5 +367,5 @@ fn swap_records(edit connection: Connection, edit session: Session, chosen: [Ran
   outgoing = session.hand_over(chosen, theirs: [])
   protocol.send_swap(edit connection, chosen, session.view, outgoing)
   incoming = protocol.read_swap_reply(edit connection, chosen)
-  session.count_received(incoming.size, corrected: state.save(incoming))
+  session.count_received(incoming.size, corrected: saver.save(incoming))
 }

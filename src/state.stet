@@ -277,6 +277,18 @@ spec fn has_each_key_once(batch: [Record]) -> Bool {
   }
 }
 
+// Whether each of the records is on disk already, or a newer one is.
+pub fn has_saved(batch: [Record]) -> Bool {
+  saved = database.state()
+  batch.all(record => saved.is_up_to_date_with(record))
+}
+
+fn State.is_up_to_date_with(self, record: Record) -> Bool {
+  claim result == @covers(record)
+
+  @records.get((record.position, record.key)) is some(held) and not record.is_newer_than(held)
+}
+
 // Merges the records in one change. Returns how many were kept, once they're on disk.
 pub fn save(batch: [Record]) -> Size {
   proved require records.have_right_hashes(batch)

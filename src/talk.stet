@@ -5,6 +5,7 @@ import server/listener { Connection }
 import server/saved_state
 import server/slots
 import ./calls
+import ./corrections { Corrections }
 import ./identity { ThisReplica }
 import ./peers { Peer }
 import ./protocol { Request, TableName }
@@ -119,7 +120,7 @@ fn status_text(listed: [Peer]) -> Text {
 // Replies to BEGIN and to the steps after it, and returns the reply to END.
 fn serve_session(edit connection: Connection, theirs: Summary) -> Text {
   // It never takes a second view of the table.
-  claim saved_state.Database.state.calls.size <= 1
+  claim saved_state.Database.state.calls.size <= 1 except [state.has_saved]
 
   // It compares with the summaries that the peer sent, and saves the records that the peer sent.
   claim before Session.new(_, compared) { compared == theirs }
@@ -141,21 +142,26 @@ fn serve_session(edit connection: Connection, theirs: Summary) -> Text {
     last Session.hand_over returned outgoing and outgoing == listed
   }
 
-  // What it counts as received has been saved.
+  // It counts what it was given to save, and only reports if all of that was saved.
   claim before Session.count_received(_, received, corrected) {
-    last state.save(batch) returned kept and corrected == kept and received == batch.size
+    last Corrections.save(_, batch) returned kept and corrected == kept and received == batch.size
   }
+
+  claim before Session.report_text(_) { Corrections.confirm returned _ }
 
   view = database.state()
   connection.send("OK {view.summary(ranges.root).text()}\n")
 
-  var session = Session(view, theirs)
+  var session = Session(view, theirs), saver = Corrections()
   loop {
     match next_request(edit connection) {
       :step(:split(range, parts)) => connection.send("{split(edit session, range, parts)}\n")
       :step(:swap(chosen, incoming)) =>
-        swap_records(edit connection, edit session, chosen, incoming)
-      :step(:end) => return "OK {session.report_text()}"
+        swap_records(edit connection, edit session, edit saver, chosen, incoming)
+      :step(:end) => {
+        saver.confirm()
+        return "OK {session.report_text()}"
+      }
       :get(key) if ThisReplica.is_own_key(key) => connection.send("ERR own_peer\n")
       else => connection.send("ERR in_session\n")
     }
@@ -172,6 +178,7 @@ fn split(edit session: Session, range: Range, theirs: PartSummaries) -> Text {
 fn swap_records(
   edit connection: Connection,
   edit session: Session,
+  edit saver: Corrections,
   chosen: [Range],
   incoming: [Record],
 ) {
@@ -183,7 +190,7 @@ fn swap_records(
     return
   }
 
-  session.count_received(incoming.size, corrected: state.save(incoming))
+  session.count_received(incoming.size, corrected: saver.save(incoming))
   protocol.send_listing(edit connection, session.view, outgoing)
 }
 
