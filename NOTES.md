@@ -18,6 +18,7 @@ None.
 12. STATUS never flatters: all that this replica had confirmed `age` seconds ago has reached that peer, or something newer has.
 13. A range's repair sends and changes no record outside that range, on either side.
 14. A repair only answers `OK` if both sides saved all that they were due. Nothing unsaved is confirmed or counted as corrected.
+15. No session's memory makes a replica refuse a read or a write that it would otherwise serve.
 
 ## Other rules
 - A range is of the keys' hashes, so you can't repair just the keys from `a` to `f`.
@@ -50,4 +51,7 @@ None.
 - The whole table has to fit in memory. Once three quarters of that is in use, a write or a correction that adds data gets `ERR not_saved`. By then, values of 16,000 bytes or more take at least half of it. Below 160 MB, that holds only if no batch was over 8 MB.
 - To take in a full batch, a replica needs about 50 MB to spare, so one with 64 MB can't be filled with the largest rows.
 - A session keeps the records that are replaced during it in memory. So a stale replica that's short of memory may need several repairs.
+- A session gives way once a write is refused for lack of memory, or would have too little to run in. It doesn't if it holds next to nothing, or if the replica was already full when it began and the write would add to that. A server's session gives way by closing its connection.
+- For a second or two after a session, a write that finds the memory full may wait for the session's share to be freed.
+- The memory that a view of short rows has taken is afterward only reused for rows like those, until a restart.
 - A request that runs out of memory has its connection reset, with no reply. That includes a REPAIR. If one call of a round runs out, that peer is listed as `ERR peer_failed` and the round goes on. STATUS gives `last=peer_failed` for either.

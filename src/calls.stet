@@ -3,6 +3,7 @@ import ./peers { Peer }
 import ./protocol { TableName }
 import ./ranges { Range }
 import ./repair { Failure, Finished }
+import ./room
 import ./session_limit
 import ./status { Status }
 
@@ -59,8 +60,13 @@ pub fn call(peer: Peer, wanted: Range, table_name: TableName?) -> Finished {
 fn start_time() -> MonotonicTime { Clock.monotonic() }
 
 fn repair_if_free(peer: Peer, wanted: Range, table_name: TableName?) -> Finished {
-  session_limit.try_run(() => repair.run(peer.address, wanted, table_name))
-    else fail Failure { kind: :busy, why: "eight sessions are running here" }
+  finished = session_limit.try_run(
+    hold => repair.run(peer.address, wanted, table_name, hold)
+  ) catch room.GaveWay(reason) {
+    fail Failure { why: "{reason}" }
+  }
+
+  finished else fail Failure { kind: :busy, why: "eight sessions are running here" }
 }
 
 pub fn log_failure(peer: Peer, why: LogLine) {

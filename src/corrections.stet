@@ -1,12 +1,13 @@
 // Saves the records that a session receives. A replica that can't save still has to hand over its
 // own records, so a failure is kept until the session's end, in place of its report.
 import error
+import ./holds { HoldId }
 import ./records { Record }
 import ./state
 
-pub type Corrections { pub readonly unsaved: error.Error? = none }
+pub type Corrections { pub readonly hold: HoldId, pub readonly unsaved: error.Error? = none }
 
-pub fn Corrections.new() -> Corrections { Corrections {} }
+pub fn Corrections.new(hold: HoldId) -> Corrections { Corrections { hold } }
 
 // Returns how many of the records were newer, and were saved.
 pub fn Corrections.save(edit self, incoming: [Record]) -> Size {

@@ -9,6 +9,7 @@ import system
 import tasks
 import server/listener
 import server/saved_state
+import ./holds { Holds, Ledger }
 import ./identity { Identity, ThisReplica }
 import ./peers { Peer }
 import ./protocol { TableName }
@@ -45,6 +46,7 @@ fn main() {
   with saved_state.Store = database.open_in(data),
       ThisReplica = Identity(),
       Status = CallHistory(),
+      Holds = Ledger(),
       Rewrites = Backlog(),
       RoundTurn = semaphore.Semaphore(1) {
     database.upkeep().run(() => listen(options.listen, listed, table_name, pause))

@@ -1,7 +1,9 @@
 // Reads and words the requests and replies. README.md describes the protocol.
 import server/listener { Connection }
+import ./holds { HoldId }
 import ./ranges { Range }
 import ./records { Record, RecordKey }
+import ./room
 import ./state { Place, State }
 import ./summaries { PartSummaries, Summary }
 
@@ -34,7 +36,8 @@ pub type Request =
 // A request that's made inside a session.
 pub type Step = split(Range, PartSummaries) | swap(List<Range>, List<Record>) | end
 
-pub fn read_request(edit connection: Connection) -> Request {
+// `hold` is the session's, if the connection is in one.
+pub fn read_request(edit connection: Connection, hold: HoldId?) -> Request {
   claim if succeeds and result is :write(batch) { records.have_right_hashes(batch) }
   claim if succeeds and result is :step(:swap(_, batch)) { records.have_right_hashes(batch) }
 
@@ -44,7 +47,7 @@ pub fn read_request(edit connection: Connection) -> Request {
   words = line.split(' ').list()
   match words {
     ["GET", key] => :get(required(RecordKey.of(key)))
-    ["BATCH", count] => :write(read_records(edit connection, count))
+    ["BATCH", count] => :write(read_records(edit connection, count, hold))
     ["SUM", range] => :sum(required(ranges.parse(range)))
     ["BEGIN", summary] => :begin(required(summaries.parse(summary)), none)
     ["BEGIN", summary, name] =>
@@ -52,7 +55,7 @@ pub fn read_request(edit connection: Connection) -> Request {
     ["SPLIT", range, ..] => :step(:split(required(ranges.parse(range)), parse_parts(words[2..])))
     ["SWAP", count, _, ..] => {
       chosen = words[2..].map(word => required(ranges.parse(word)))
-      :step(:swap(chosen, read_records_in(edit connection, count, chosen)))
+      :step(:swap(chosen, read_records_in(edit connection, count, chosen, hold)))
     }
     ["END"] => :step(:end)
     ["REPAIR"] => :repair(none, ranges.root)
@@ -69,23 +72,31 @@ fn read_line(edit connection: Connection) -> Text {
 }
 
 // Reads the lines of a listing, given the word that says how many there are.
-fn read_records(edit connection: Connection, count: Str) -> List<Record> {
+fn read_records(edit connection: Connection, count: Str, hold: HoldId?) -> List<Record> {
   claim if succeeds { records.have_right_hashes(result) }
 
   size = required(count.parse_digits(10))
   if size > records.max_batch_size { fail Malformed {} }
 
-  var batch = List<Record>()
+  var batch = List<Record>(), bytes = 0
   for _ in 0..size {
-    batch.push(required(records.parse(read_line(edit connection))))
+    record = required(records.parse(read_line(edit connection)))
+    bytes += record.size()
+    batch.push(record)
+    if hold is some(id) { room.note_buffer(id, bytes) } else { room.make_for_write(bytes) }
   }
 
   batch
 }
 
 // Reads a listing that may only have records from these ranges.
-fn read_records_in(edit connection: Connection, count: Str, chosen: [Range]) -> List<Record> {
-  batch = read_records(edit connection, count)
+fn read_records_in(
+  edit connection: Connection,
+  count: Str,
+  chosen: [Range],
+  hold: HoldId?,
+) -> List<Record> {
+  batch = read_records(edit connection, count, hold)
   if not batch.all(record => chosen.any(range => range.has(record.position))) { fail Malformed {} }
   batch
 }
@@ -151,9 +162,9 @@ pub fn read_split_reply(edit connection: Connection) -> PartSummaries {
   parse_parts(read_reply(edit connection).split(' ').list())
 }
 
-pub fn read_swap_reply(edit connection: Connection, chosen: [Range]) -> List<Record> {
+pub fn read_swap_reply(edit connection: Connection, chosen: [Range], hold: HoldId) -> List<Record> {
   count = read_reply(edit connection)
-  read_records_in(edit connection, count, chosen)
+  read_records_in(edit connection, count, chosen, hold)
 }
 
 // Returns how many records the peer's report says that it corrected.

@@ -58,6 +58,8 @@ pub fn Record.size(self) -> Int {
   @key.size + if @content is :row(value) { value.size } else { 0 }
 }
 
+pub fn size_of(batch: [Record]) -> Int { batch.sum(record => record.size()) }
+
 // Ties are settled by content and not by arrival, so that every replica keeps the same record.
 pub fn Record.is_newer_than(self, other: Record) -> Bool {
   claim if @version != other.version { result == (@version > other.version) }

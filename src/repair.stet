@@ -6,6 +6,7 @@ import server/listener { Connection }
 import server/saved_state
 import ./corrections { Corrections }
 import ./differences { Difference }
+import ./holds { HoldId }
 import ./identity { ThisReplica }
 import ./protocol { TableName }
 import ./ranges { Range }
@@ -33,14 +34,14 @@ pub data Finished {
 
 // Runs a whole session with the peer to repair that range, and returns the report. If it fails
 // partway, the corrections so far stay saved, and the next repair has less to do.
-pub fn run(peer: settings.Peer, wanted: Range, table_name: TableName?) -> Finished {
+pub fn run(peer: settings.Peer, wanted: Range, table_name: TableName?, hold: HoldId) -> Finished {
   claim if succeeds {
     last converse(_, _, wanted, _) returned finished and result == finished
   }
 
   socket = net.connect(peer.host, peer.port) catch e { fail Failure { why: "{e}" } }
   var connection = listener.wrap_outgoing(socket.id(), reply_timeout)
-  var saver = Corrections()
+  var saver = Corrections(hold)
   converse(edit connection, edit saver, wanted, table_name) catch e {
     // This came first, whatever went wrong afterward.
     if saver.unsaved is some(cause) { fail failure_to_save(cause) }
@@ -100,7 +101,7 @@ fn converse(
   claim before Session.new(_, _) { rule_out_self returned _ }
 
   // It never takes a second view of the table.
-  claim saved_state.Database.state.calls.size <= 1 except [state.has_saved]
+  claim saved_state.Database.state.calls.size <= 1 except [Corrections.save]
 
   // It compares with the summaries that the peer sent, and saves the records that the peer sent.
   claim before Session.new(_, compared) {
@@ -366,6 +367,6 @@ fn swap_records(
 
   outgoing = session.hand_over(chosen, theirs: [])
   protocol.send_swap(edit connection, chosen, session.view, outgoing)
-  incoming = protocol.read_swap_reply(edit connection, chosen)
+  incoming = protocol.read_swap_reply(edit connection, chosen, saver.hold)
   session.count_received(incoming.size, corrected: saver.save(incoming))
 }

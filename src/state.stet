@@ -2,6 +2,7 @@
 import server/rules
 import server/saved_state
 import server/store
+import ./holds { Holds }
 import ./ranges { Position, Range }
 import ./records { Record }
 import ./rewrites { Rewrites }
@@ -289,12 +290,26 @@ fn State.is_up_to_date_with(self, record: Record) -> Bool {
   @records.get((record.position, record.key)) is some(held) and not record.is_newer_than(held)
 }
 
+// About how many bytes the table would gain by these records, or lose.
+pub fn growth_from(batch: [Record]) -> Int {
+  saved = database.state()
+  batch.sum(record => match saved.records.get((record.position, record.key)) {
+    some(held) => if record.is_newer_than(held) { record.size() - held.size() } else { 0 }
+    none => record.size()
+  })
+}
+
 // Merges the records in one change. Returns how many were kept, once they're on disk.
 pub fn save(batch: [Record]) -> Size {
   proved require records.have_right_hashes(batch)
 
   rewrites.finish_if_too_costly()
+  growth = if Holds.did_any_begin_full() { growth_from(batch) } else { 0 }
   kept = database.change(rules.no_caller(), (state, _) => state.merge_all(batch))
-  if kept > 0 { Rewrites.note_change(batch.sum(record => record.size())) }
+  if kept > 0 {
+    Rewrites.note_change(records.size_of(batch))
+    Holds.note_change(growth)
+  }
+
   kept
 }

@@ -6,12 +6,14 @@ import server/saved_state
 import server/slots
 import ./calls
 import ./corrections { Corrections }
+import ./holds { HoldId }
 import ./identity { ThisReplica }
 import ./peers { Peer }
 import ./protocol { Request, TableName }
 import ./ranges { Range }
 import ./records { Record }
 import ./repair
+import ./room
 import ./rounds
 import ./session_limit
 import ./sessions { Session }
@@ -34,6 +36,10 @@ pub fn handle_connection(edit connection: Connection, listed: [Peer], table_name
 
       // The client may be speaking another protocol, so its later lines mustn't run as commands.
       protocol.Malformed(_) => connection.send("ERR malformed\n")
+      room.GaveWay(reason) => {
+        Log.line("can't finish a peer's repair: {reason}")
+        fail listener.EndReason.aborted
+      }
       repair.FailureKind(kind) => connection.send("ERR {kind.name}\n")
       error.Error(failure) => {
         Log.line("can't save a change: {failure}")
@@ -56,11 +62,11 @@ fn serve_requests(edit connection: Connection, listed: [Peer], table_name: Table
     reply = match next_request(edit connection) {
       :get(key) if ThisReplica.is_own_key(key) => "ERR own_peer"
       :get(key) => look_up(key)
-      :write(batch) => "OK {state.save(batch)}"
+      :write(batch) => "OK {write(batch)}"
       :sum(range) => "OK {database.state().summary(range).text()}"
       :begin(theirs, named) if named == table_name => {
         ThisReplica.count_begin()
-        session_limit.try_run(() => serve_session(edit connection, theirs)) else "ERR busy"
+        session_limit.try_run(hold => serve_session(edit connection, theirs, hold)) else "ERR busy"
       }
       :begin(_, named) => {
         Log.line("refused a session: the caller has another table, {named else "with no name"}")
@@ -83,14 +89,31 @@ fn serve_requests(edit connection: Connection, listed: [Peer], table_name: Table
   }
 }
 
-fn next_request(edit connection: Connection) -> Request {
+fn next_request(edit connection: Connection, hold: HoldId? = none) -> Request {
   connection.mark_idle()  // A shutdown doesn't wait for a connection that is between requests.
-  protocol.read_request(edit connection)
+  protocol.read_request(edit connection, hold)
 }
 
 fn look_up(key: Str) -> Text {
   record = database.state().get(key) else return "OK 0"
   "OK 1\n{record.line()}"
+}
+
+// Saves a client's batch, for which sessions have to make room. Returns how many records were kept.
+fn write(batch: [Record]) -> Size {
+  proved require records.have_right_hashes(batch)
+  claim if succeeds { last state.save(batch) returned kept and result == kept }
+
+  room.make_for_write(records.size_of(batch))
+  for _ in 0..room.max_retries {
+    return state.save(batch) catch failure {
+      may_retry = failure.cause is :no_memory and failure.had_no_effect()
+      if may_retry and room.make_after_refusal(state.growth_from(batch)) { continue }
+      fail failure
+    }
+  }
+
+  state.save(batch)
 }
 
 fn call_peer(listed: [Peer], name: Text?, wanted: Range, table_name: TableName?) -> Text {
@@ -118,9 +141,9 @@ fn status_text(listed: [Peer]) -> Text {
 }
 
 // Replies to BEGIN and to the steps after it, and returns the reply to END.
-fn serve_session(edit connection: Connection, theirs: Summary) -> Text {
+fn serve_session(edit connection: Connection, theirs: Summary, hold: HoldId) -> Text {
   // It never takes a second view of the table.
-  claim saved_state.Database.state.calls.size <= 1 except [state.has_saved]
+  claim saved_state.Database.state.calls.size <= 1 except [Corrections.save]
 
   // It compares with the summaries that the peer sent, and saves the records that the peer sent.
   claim before Session.new(_, compared) { compared == theirs }
@@ -152,9 +175,10 @@ fn serve_session(edit connection: Connection, theirs: Summary) -> Text {
   view = database.state()
   connection.send("OK {view.summary(ranges.root).text()}\n")
 
-  var session = Session(view, theirs), saver = Corrections()
+  var session = Session(view, theirs), saver = Corrections(hold)
   loop {
-    match next_request(edit connection) {
+    room.note_buffer(hold, session.open_bytes())
+    match next_request(edit connection, hold) {
       :step(:split(range, parts)) => connection.send("{split(edit session, range, parts)}\n")
       :step(:swap(chosen, incoming)) =>
         swap_records(edit connection, edit session, edit saver, chosen, incoming)

@@ -1,0 +1,76 @@
+// Which running sessions hold memory that a client could use. Nothing here waits or measures.
+
+pub shared port Holds = Ledger {
+  add,
+  remove,
+  note_change,
+  note_bulk,
+  ask_to_give_way,
+  is_asked,
+  is_any_asked,
+  did_any_begin_full,
+  last_release,
+}
+
+pub type HoldId = Int
+
+// What's known of one session.
+data Hold {
+  began_full: Bool,        // The table alone had filled the memory.
+  is_stale: Bool = false,  // The table has changed, so its view keeps what was replaced.
+  is_bulky: Bool = false,  // It has had a lot of records or open ranges of its own.
+  growth: Int = 0,         // If it began full, the bytes that the table has gained since.
+  is_asked: Bool = false,  // It has to give way.
+}
+
+// `last_release` is when a stale view was last dropped.
+pub type Ledger {
+  holds: Map<HoldId, Hold> = Map(),
+  next_id: HoldId = 0,
+  last_release: MonotonicTime? = none,
+}
+
+pub fn Ledger.new() -> Ledger { Ledger {} }
+
+pub fn Ledger.add(edit self, is_memory_full: Bool) -> HoldId {
+  began_full = is_memory_full and @holds.all((_, hold) => hold.began_full or not hold.is_stale)
+  @next_id += 1
+  @holds[@next_id] = Hold { began_full }
+  @next_id
+}
+
+pub fn Ledger.remove(edit self, id: HoldId, now: MonotonicTime) {
+  if @holds.swap_remove(id) is some(hold) and hold.is_stale { @last_release = now }
+}
+
+pub fn Ledger.note_change(edit self, growth: Int) {
+  for _, edit hold in @holds {
+    hold.is_stale = true
+    hold.growth += growth
+  }
+}
+
+pub fn Ledger.note_bulk(edit self, id: HoldId) {
+  if edit @holds.get(id) is some(hold) { hold.is_bulky = true }
+}
+
+// A request is short of memory, and would make the table grow by `growth` bytes.
+pub fn Ledger.ask_to_give_way(edit self, growth: Int) {
+  for _, edit hold in @holds {
+    if hold.is_in_the_way(growth) { hold.is_asked = true }
+  }
+}
+
+// A full replica has to be able to hand over its records while clients go on trying to add more.
+fn Hold.is_in_the_way(self, growth: Int) -> Bool {
+  is_refused_anyway = @began_full and growth > 0 and @growth + growth > 0
+  (@is_stale or @is_bulky) and not is_refused_anyway
+}
+
+pub fn Ledger.is_asked(self, id: HoldId) -> Bool { @holds.get(id) is some(hold) and hold.is_asked }
+
+pub fn Ledger.is_any_asked(self) -> Bool { @holds.any((_, hold) => hold.is_asked) }
+
+pub fn Ledger.did_any_begin_full(self) -> Bool { @holds.any((_, hold) => hold.began_full) }
+
+pub fn Ledger.last_release(self) -> MonotonicTime? { @last_release }
