@@ -19,6 +19,7 @@ None.
 13. A range's repair sends and changes no record outside that range, on either side.
 14. A repair only answers `OK` if both sides saved all that they were due. Nothing unsaved is confirmed or counted as corrected.
 15. No session's memory makes a replica refuse a read or a write that it would otherwise serve.
+16. With 128 MB or more, repairs bring in whatever newer records the replica would accept as plain writes, whichever side calls. With no other traffic, each corrects something until it's done.
 
 ## Other rules
 - A range is of the keys' hashes, so you can't repair just the keys from `a` to `f`.
@@ -32,9 +33,9 @@ None.
 - A data folder's hashes and summaries aren't checked at startup.
 - A batch is limited to 256 records and not in bytes, so it can have 17 MB.
 - A write that arrives during a session reaches the other copy in the next repair.
-- Each swap is saved as it arrives. A repair that breaks off keeps its corrections, and the next one does the rest.
+- Each swap is saved as it arrives, in pieces if memory is short. A repair that breaks off keeps its corrections, and the next one does the rest.
 - A SWAP gets its listing even if its records couldn't be saved, so only END's `OK` confirms them. Once the disk has failed, a session saves nothing more.
-- A swap with a record from outside its ranges saves nothing. The server answers `ERR malformed`, and a REPAIR whose peer sent one fails with `ERR peer_failed`.
+- A swap with a record from outside its ranges saves nothing, unless memory was so short that it came in pieces. Then the earlier pieces stay saved. The server answers `ERR malformed`, and a REPAIR whose peer sent one fails with `ERR peer_failed`.
 - A build from before `--table` counts as unnamed, and doesn't know the word `wrong_table`. So a REPAIR between it and a named replica moves nothing, but gives `ERR peer_failed`, whichever calls.
 - A BEGIN inside a session gets `ERR in_session`, whichever table it names.
 - A replica that has no room for another connection can't take its own call, so its REPAIR gives `ERR peer_failed` and not `ERR own_peer`, and its round is `INCOMPLETE`.
@@ -50,7 +51,7 @@ None.
 - There's room for one connection for each 34 MB of memory, whether it's idle or not: 7 in 256 MB, and 31 in 1 GB.
 - The whole table has to fit in memory. Once three quarters of that is in use, a write or a correction that adds data gets `ERR not_saved`. By then, values of 16,000 bytes or more take at least half of it. Below 160 MB, that holds only if no batch was over 8 MB.
 - To take in a full batch, a replica needs about 50 MB to spare, so one with 64 MB can't be filled with the largest rows.
-- A session keeps the records that are replaced during it in memory. So a stale replica that's short of memory may need several repairs.
+- A session saves no more once its view leaves too little memory, and still hands over its own records. The call then fails with `not_saved` if the store refused one of the caller's corrections, and otherwise with `peer_failed`. A full replica whose rows are under 16,000 bytes only corrects about 1% of its memory in each repair.
 - A session gives way once a write is refused for lack of memory, or would have too little to run in. It doesn't if it holds next to nothing, or if the replica was already full when it began and the write would add to that. A server's session gives way by closing its connection.
 - For a second or two after a session, a write that finds the memory full may wait for the session's share to be freed.
 - The memory that a view of short rows has taken is afterward only reused for rows like those, until a restart.

@@ -1,11 +1,40 @@
-// Saves the records that a session receives. A replica that can't save still has to hand over its
-// own records, so a failure is kept until the session's end, in place of its report.
+// Saves the records that a session receives, as far as there's room. A replica that can't save
+// still has to hand over its own records, so a failure is kept until the session's end, in place of
+// its report.
 import error
 import ./holds { HoldId }
 import ./records { Record }
+import ./room
 import ./state
 
-pub type Corrections { pub readonly hold: HoldId, pub readonly unsaved: error.Error? = none }
+// Once a stale view has filled the memory, the store refuses replacements now and then. A session
+// goes on with large records, whose memory all comes back when it ends. Small ones would leave gaps
+// that count as used, so they wait for the next repair.
+const large_record_size = 16_000
+
+pub type Corrections {
+  pub readonly hold: HoldId,
+  pub readonly unsaved: Unsaved? = none,
+  has_corrected: Bool = false,
+  has_stopped: Bool = false,
+}
+  claim if @has_stopped { @unsaved is not none }
+
+pub type Unsaved =
+  | failed(error.Error)
+  | crowded_out  // Views keep so much of what was replaced that clients need the rest.
+
+pub Unsaved is Shown {
+  fn text(self) -> LogLine {
+    match self {
+      :failed(failure) => "can't save a change: {failure}"
+      :crowded_out =>
+        "this replica is short of memory, so the session gave way and left records unsaved"
+    }
+  }
+}
+
+pub fn Unsaved.is_unsure(self) -> Bool { self is :failed(failure) and not failure.had_no_effect() }
 
 pub fn Corrections.new(hold: HoldId) -> Corrections { Corrections { hold } }
 
@@ -16,23 +45,79 @@ pub fn Corrections.save(edit self, incoming: [Record]) -> Size {
   // While nothing is unsaved, each batch was saved, or had nothing newer than what's on disk.
   claim if @unsaved is none {
     (old @unsaved) is none
-      and ((last state.save(incoming) returned kept and result == kept)
-        or (state.has_saved(incoming) returned true and result == 0))
+      and (state.save(incoming) returned _ or last state.has_saved(incoming) returned true)
   }
 
-  // Memory may have room for other records. A disk that has failed is slow to fail again.
-  if @unsaved is some(earlier) and earlier.cause is not :no_memory { return 0 }
-  if state.has_saved(incoming) { return 0 }
-
-  state.save(incoming) catch failure {
-    @unsaved = failure
-    0
+  // It saves no other records, and only counts what the saves kept.
+  claim before state.save(batch) {
+    every record in batch { incoming.has(record) }
   }
+
+  if @has_stopped or state.has_saved(incoming) { return 0 }
+  if not room.allows_correction(records.size_of(incoming)) {
+    @stop(@unsaved else :crowded_out)
+    return 0
+  }
+
+  @save_whole(incoming) catch failure {
+    if failure.cause is not :no_memory {
+      @stop(:failed(failure))  // A disk that has failed is slow to fail again.
+      return 0
+    }
+
+    kept = @save_replacements(incoming)
+    if not @has_stopped and not state.has_saved(incoming) { @unsaved = :failed(failure) }
+    kept
+  }
+}
+
+// Each repair has to get somewhere, even if the last one's view still counts as in use.
+fn Corrections.save_whole(edit self, incoming: [Record]) -> Size {
+  proved require records.have_right_hashes(incoming)
+
+  @save_together(incoming) catch failure {
+    may_retry = failure.cause is :no_memory and not @has_corrected and room.wait_for_recount()
+    if not may_retry { fail failure }
+    @save_together(incoming)
+  }
+}
+
+// A full replica refuses new keys, but takes most records that replace others.
+fn Corrections.save_replacements(edit self, incoming: [Record]) -> Size {
+  proved require records.have_right_hashes(incoming)
+
+  var kept: Size = 0
+  for record in incoming {
+    if not state.would_replace(record) { continue }
+
+    kept += @save_together([record]) catch failure {
+      is_worth_going_on = not @has_corrected or record.size() >= large_record_size
+      if failure.cause is :no_memory and is_worth_going_on { continue }
+
+      @stop(:failed(failure))
+      break
+    }
+  }
+
+  kept
+}
+
+fn Corrections.save_together(edit self, batch: [Record]) -> Size {
+  proved require records.have_right_hashes(batch)
+
+  kept = state.save(batch)
+  if kept > 0 { @has_corrected = true }
+  kept
+}
+
+fn Corrections.stop(edit self, take why: Unsaved) {
+  @unsaved = why
+  @has_stopped = true
 }
 
 // A session has to pass this before it reports.
 pub fn Corrections.confirm(self) {
   claim succeeds == (@unsaved is none)
 
-  if @unsaved is some(failure) { fail failure }
+  if @unsaved is some(why) { fail why }
 }

@@ -8,6 +8,7 @@ pub shared port Holds = Ledger {
   ask_to_give_way,
   is_asked,
   is_any_asked,
+  is_any_stale,
   did_any_begin_full,
   last_release,
 }
@@ -70,6 +71,8 @@ fn Hold.is_in_the_way(self, growth: Int) -> Bool {
 pub fn Ledger.is_asked(self, id: HoldId) -> Bool { @holds.get(id) is some(hold) and hold.is_asked }
 
 pub fn Ledger.is_any_asked(self) -> Bool { @holds.any((_, hold) => hold.is_asked) }
+
+pub fn Ledger.is_any_stale(self) -> Bool { @holds.any((_, hold) => hold.is_stale) }
 
 pub fn Ledger.did_any_begin_full(self) -> Bool { @holds.any((_, hold) => hold.began_full) }
 

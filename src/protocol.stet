@@ -33,13 +33,14 @@ pub type Request =
   | sync
   | status
 
-// A request that's made inside a session.
-pub type Step = split(Range, PartSummaries) | swap(List<Range>, List<Record>) | end
+// A request that's made inside a session. A swap's records are still to be read, since there may
+// not be room for all of them at once.
+pub type Step = split(Range, PartSummaries) | swap(List<Range>, RecordCount) | end
 
-// `hold` is the session's, if the connection is in one.
-pub fn read_request(edit connection: Connection, hold: HoldId?) -> Request {
+pub type RecordCount = Int where 0 <= it <= records.max_batch_size
+
+pub fn read_request(edit connection: Connection) -> Request {
   claim if succeeds and result is :write(batch) { records.have_right_hashes(batch) }
-  claim if succeeds and result is :step(:swap(_, batch)) { records.have_right_hashes(batch) }
 
   line = read_line(edit connection)
   if records.parse(line) is some(record) { return :write([record]) }
@@ -47,7 +48,7 @@ pub fn read_request(edit connection: Connection, hold: HoldId?) -> Request {
   words = line.split(' ').list()
   match words {
     ["GET", key] => :get(required(RecordKey.of(key)))
-    ["BATCH", count] => :write(read_records(edit connection, count, hold))
+    ["BATCH", count] => :write(read_batch(edit connection, parse_count(count)))
     ["SUM", range] => :sum(required(ranges.parse(range)))
     ["BEGIN", summary] => :begin(required(summaries.parse(summary)), none)
     ["BEGIN", summary, name] =>
@@ -55,7 +56,7 @@ pub fn read_request(edit connection: Connection, hold: HoldId?) -> Request {
     ["SPLIT", range, ..] => :step(:split(required(ranges.parse(range)), parse_parts(words[2..])))
     ["SWAP", count, _, ..] => {
       chosen = words[2..].map(word => required(ranges.parse(word)))
-      :step(:swap(chosen, read_records_in(edit connection, count, chosen, hold)))
+      :step(:swap(chosen, parse_count(count)))
     }
     ["END"] => :step(:end)
     ["REPAIR"] => :repair(none, ranges.root)
@@ -71,34 +72,62 @@ fn read_line(edit connection: Connection) -> Text {
   required(connection.read_line(max_line_size).into_text())
 }
 
-// Reads the lines of a listing, given the word that says how many there are.
-fn read_records(edit connection: Connection, count: Str, hold: HoldId?) -> List<Record> {
+fn parse_count(word: Str) -> RecordCount {
+  required(RecordCount.of(required(word.parse_digits(10))))
+}
+
+fn read_record(edit connection: Connection) -> Record {
+  claim if succeeds { result.has_right_hashes() }
+
+  required(records.parse(read_line(edit connection)))
+}
+
+fn read_batch(edit connection: Connection, count: RecordCount) -> List<Record> {
   claim if succeeds { records.have_right_hashes(result) }
 
-  size = required(count.parse_digits(10))
-  if size > records.max_batch_size { fail Malformed {} }
-
   var batch = List<Record>(), bytes = 0
-  for _ in 0..size {
-    record = required(records.parse(read_line(edit connection)))
+  for _ in 0..count {
+    record = read_record(edit connection)
     bytes += record.size()
     batch.push(record)
-    if hold is some(id) { room.note_buffer(id, bytes) } else { room.make_for_write(bytes) }
+    room.make_for_write(bytes)
   }
 
   batch
 }
 
-// Reads a listing that may only have records from these ranges.
-fn read_records_in(
+// Reads the next of a swap's records, of which `left` are to come. It reads as many as there's room
+// to save at once, and at least one.
+pub fn read_piece(
   edit connection: Connection,
-  count: Str,
   chosen: [Range],
-  hold: HoldId?,
+  left: Int,
+  hold: HoldId,
 ) -> List<Record> {
-  batch = read_records(edit connection, count, hold)
-  if not batch.all(record => chosen.any(range => range.has(record.position))) { fail Malformed {} }
-  batch
+  claim if succeeds { records.have_right_hashes(result) }
+  claim if succeeds and left > 0 { 1 <= result.size <= left }
+
+  var piece = List<Record>(), bytes = 0
+  while piece.size < left and (piece.is_empty() or bytes < room.piece_size()) {
+    record = read_record(edit connection)
+    bytes += record.size()
+    piece.push(record)
+    room.note_buffer(hold, bytes)
+  }
+
+  if not piece.all(record => is_in(record, chosen)) { fail Malformed {} }
+  piece
+}
+
+// Reads past the records of a swap that's refused.
+pub fn skip_swap(edit connection: Connection, chosen: [Range], count: RecordCount) {
+  for _ in 0..count {
+    if not is_in(read_record(edit connection), chosen) { fail Malformed {} }
+  }
+}
+
+fn is_in(record: Record, chosen: [Range]) -> Bool {
+  chosen.any(range => range.has(record.position))
 }
 
 fn parse_parts(words: [Str]) -> PartSummaries {
@@ -162,9 +191,9 @@ pub fn read_split_reply(edit connection: Connection) -> PartSummaries {
   parse_parts(read_reply(edit connection).split(' ').list())
 }
 
-pub fn read_swap_reply(edit connection: Connection, chosen: [Range], hold: HoldId) -> List<Record> {
-  count = read_reply(edit connection)
-  read_records_in(edit connection, count, chosen, hold)
+// Returns how many records follow.
+pub fn read_swap_reply(edit connection: Connection) -> RecordCount {
+  parse_count(read_reply(edit connection))
 }
 
 // Returns how many records the peer's report says that it corrected.

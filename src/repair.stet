@@ -1,10 +1,9 @@
 // The calling side of a session, which repairs this replica and its peer against each other.
-import error
 import net
 import settings
 import server/listener { Connection }
 import server/saved_state
-import ./corrections { Corrections }
+import ./corrections { Corrections, Unsaved }
 import ./differences { Difference }
 import ./holds { HoldId }
 import ./identity { ThisReplica }
@@ -44,23 +43,21 @@ pub fn run(peer: settings.Peer, wanted: Range, table_name: TableName?, hold: Hol
   var saver = Corrections(hold)
   converse(edit connection, edit saver, wanted, table_name) catch e {
     // This came first, whatever went wrong afterward.
-    if saver.unsaved is some(cause) { fail failure_to_save(cause) }
+    if saver.unsaved is some(why) { fail failure_to_save(why) }
 
     match e {
       listener.EndReason(reason) => fail Failure { why: "{reason}" }
       protocol.Refused(refused) => fail Failure { why: "it answered ERR {refused.word}" }
       protocol.Malformed(_) | sessions.Refusal(_) => fail Failure { why: "it broke the protocol" }
       Failure(failure) => fail failure
-      error.Error(cause) => fail failure_to_save(cause)
+      Unsaved(why) => fail failure_to_save(why)
     }
   }
 }
 
-fn failure_to_save(cause: error.Error) -> Failure {
-  Failure {
-    kind: if cause.had_no_effect() { :not_saved } else { :unsure },
-    why: "can't save a change: {cause}",
-  }
+fn failure_to_save(why: Unsaved) -> Failure {
+  if why is :crowded_out { return Failure { why: "{why}" } }
+  Failure { kind: if why.is_unsure() { :unsure } else { :not_saved }, why: "{why}" }
 }
 
 fn converse(
@@ -113,23 +110,21 @@ fn converse(
   }
 
   claim before state.save(batch) {
-    last protocol.read_swap_reply returned sent and batch == sent
+    last protocol.read_piece returned sent and every record in batch { sent.has(record) }
   }
 
   // It goes first in a swap, so it can't know of any record that the peer has no use for.
-  claim before Session.hand_over(_, _, known) { known.is_empty() }
+  claim Session.hold_back never called
 
   // It only lists records that the session has just handed over.
   claim before protocol.send_swap(_, named, _, listed) {
-    last Session.hand_over(_, chosen, _) returned outgoing
-      and chosen == named
-      and outgoing == listed
+    last Session.hand_over(_, chosen) returned outgoing and chosen == named and outgoing == listed
   }
 
   // It counts what it was given to save, and only reports if all of that was saved.
   claim if succeeds { saver.unsaved is none }
   claim before Session.count_received(_, received, corrected) {
-    (last protocol.read_swap_reply returned incoming and received == incoming.size)
+    (last protocol.read_piece returned incoming and received == incoming.size)
       and (last Corrections.save(_, batch) returned kept
         and corrected == kept
         and received == batch.size)
@@ -255,8 +250,8 @@ fn descend(
   }
 
   claim before state.save(batch) {
-    (last protocol.read_swap_reply returned sent and batch == sent) and every record in batch {
-      any difference in found { difference.range.has(record.position) }
+    last protocol.read_piece returned sent and every record in batch {
+      sent.has(record) and any difference in found { difference.range.has(record.position) }
     }
   }
 
@@ -365,8 +360,13 @@ fn swap_records(
     }
   }
 
-  outgoing = session.hand_over(chosen, theirs: [])
+  outgoing = session.hand_over(chosen)
   protocol.send_swap(edit connection, chosen, session.view, outgoing)
-  incoming = protocol.read_swap_reply(edit connection, chosen, saver.hold)
-  session.count_received(incoming.size, corrected: saver.save(incoming))
+
+  var left: Int = protocol.read_swap_reply(edit connection)
+  while left > 0 {
+    incoming = protocol.read_piece(edit connection, chosen, left, saver.hold)
+    left -= incoming.size
+    session.count_received(incoming.size, corrected: saver.save(incoming))
+  }
 }

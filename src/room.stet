@@ -58,6 +58,14 @@ pub fn note_buffer(id: HoldId, bytes: Int) {
   if bytes >= bulk_size { Holds.note_bulk(id) }
 }
 
+// How many bytes of a swap a session may read before it saves them. With memory to spare, that's
+// any swap's.
+pub fn piece_size() -> Int { spare() / 8 }
+
+// A correction is never held back for a view's sake unless some view is stale, so each repair gets
+// as far as a plain write would.
+pub fn allows_correction(bytes: Int) -> Bool { spare() >= 3 * bytes or not Holds.is_any_stale() }
+
 // Call this as a client's write arrives, with its bytes so far. A request that runs out of memory
 // is stopped where it is, so it can't wait to be refused.
 pub fn make_for_write(bytes: Int) {
@@ -68,7 +76,7 @@ pub fn make_for_write(bytes: Int) {
 // Call this when a client's write was refused for lack of memory. Returns whether to try it again.
 pub fn make_after_refusal(growth: Int) -> Bool {
   clear(growth)
-  is_recount_due() and tasks.sleep(retry_pause) is :woke
+  time_to_recount() > 0s and tasks.sleep(retry_pause) is :woke
 }
 
 fn clear(growth: Int) {
@@ -79,8 +87,15 @@ fn clear(growth: Int) {
   _ = holds_changed.wait_until(test: () => not Holds.is_any_asked())
 }
 
-fn is_recount_due() -> Bool {
-  Holds.last_release() is some(time) and Clock.monotonic() - time < recount_time
+// Returns false if there was none to wait for.
+pub fn wait_for_recount() -> Bool {
+  left = time_to_recount()
+  left > 0s and tasks.sleep(left) is :woke
+}
+
+fn time_to_recount() -> Duration {
+  released = Holds.last_release() else return 0s
+  released + recount_time - Clock.monotonic()
 }
 
 // How many more bytes a request can count on.

@@ -178,10 +178,9 @@ pub fn Session.split(edit self, range: Range, theirs: PartSummaries) {
   }
 }
 
-// Closes these open ranges, and returns the view's places for the records to send from them. It
-// leaves out any that `theirs` shows the other side has no use for. A full replica has no room for
-// copies of the records themselves.
-pub fn Session.hand_over(edit self, chosen: [Range], theirs: [Record]) -> List<Place> {
+// Closes these open ranges, and returns the view's places for the records to send from them. A
+// full replica has no room for copies of the records themselves.
+pub fn Session.hand_over(edit self, chosen: [Range]) -> List<Place> {
   // Nothing is sent from a range that matched, or that was sent before.
   claim if succeeds and @view.has_records_in_place() {
     every settled: Range {
@@ -198,7 +197,7 @@ pub fn Session.hand_over(edit self, chosen: [Range], theirs: [Record]) -> List<P
   }
 
   // Nothing that the other side needs is held back.
-  claim if succeeds and @view.has_records_in_place() { is_offer(result, @view, chosen, theirs) }
+  claim if succeeds and @view.has_records_in_place() { is_offer(result, @view, chosen, []) }
 
   claim if succeeds {
     every range: Range {
@@ -227,10 +226,10 @@ pub fn Session.hand_over(edit self, chosen: [Range], theirs: [Record]) -> List<P
   for i, range in chosen {
     invariant every open in @open { (old @open).has(open) and not chosen[..i].has(open) }
     invariant every open in old @open { chosen[..i].has(open) or @open.has(open) }
-    invariant if @view.has_records_in_place() { is_offer(outgoing, @view, chosen[..i], theirs) }
+    invariant if @view.has_records_in_place() { is_offer(outgoing, @view, chosen[..i], []) }
 
     @open.swap_remove(range)
-    outgoing.append(news_in(@view, range, theirs))
+    outgoing.append(@view.places_in(range))
   }
 
   @report.sent += outgoing.size
@@ -256,6 +255,10 @@ spec fn is_known(record: Record, theirs: [Record]) -> Bool {
   any other in theirs { other.key == record.key and not record.is_newer_than(other) }
 }
 
+pub spec fn is_known_at(view: State, place: Place, theirs: [Record]) -> Bool {
+  view.row_at(place) is some(record) and is_known(record, theirs)
+}
+
 fn Session.count_in(self, range: Range) -> Int {
   claim every record: Record {
     if @view.is_valid() and @view.holds(record) and range.has(record.position) { result > 0 }
@@ -266,38 +269,30 @@ fn Session.count_in(self, range: Range) -> Int {
   @view.summary(range).count
 }
 
-fn news_in(view: State, range: Range, theirs: [Record]) -> List<Place> {
-  claim if view.has_records_in_place() {
-    every place: Place {
-      result.has(place)
-        == (view.row_at(place) is some(record)
-          and range.has(record.position)
-          and not is_known(record, theirs))
-    }
+// Returns what's left of an offer, without the records that `theirs` shows the other side has no
+// use for. Those no longer count as sent.
+pub fn Session.hold_back(edit self, offer: [Place], theirs: [Record]) -> List<Place> {
+  claim every place in result { offer.has(place) }
+  claim if @view.has_records_in_place()
+      and (every place in offer { @view.row_at(place) is not none }) {
+    every place in offer { result.has(place) == not is_known_at(@view, place, theirs) }
   }
 
-  places = view.places_in(range)
-  if theirs.is_empty() { return places }
+  claim identical(@open, old @open)
+  claim @report.adds_records(old @report, sent: result.size - offer.size, received: 0, corrected: 0)
 
-  var found = List<Place>()
-  for done, place in places {
-    invariant every other: Place {
-      found.has(other)
-        == (places[..done].has(other)
-          and view.row_at(other) is some(record)
-          and not is_known(record, theirs))
-    }
-
-    if is_news(view.record_at(place), theirs) { found.push(place) }
-  }
-
-  found
+  left = offer.filter(place => is_news(@view, place, theirs))
+  @report.sent -= offer.size - left.size
+  left
 }
 
-fn is_news(record: Record, theirs: [Record]) -> Bool {
-  claim result == not is_known(record, theirs)
+// A record is only copied out of the view if the other side sent its key.
+fn is_news(view: State, place: Place, theirs: [Record]) -> Bool {
+  claim if view.has_records_in_place() and view.row_at(place) is not none {
+    result == not is_known_at(view, place, theirs)
+  }
 
-  theirs.all(other => other.key != record.key or record.is_newer_than(other))
+  theirs.all(other => other.key != place.1 or view.record_at(place).is_newer_than(other))
 }
 
 pub fn Session.count_received(edit self, received: Size, corrected: Size) {

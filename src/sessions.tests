@@ -11,7 +11,8 @@ fn begin(theirs: Summary) -> Session { Session(Frozen.of(state_of(table_lines)),
 fn every_part(summary: Summary) -> PartSummaries { List.filled(ranges.fanout, summary) }
 
 fn Session.records_handed_over(edit self, chosen: [Range], theirs: [Record]) -> List<Record> {
-  places = @hand_over(chosen, theirs)
+  offer = @hand_over(chosen)
+  places = @hold_back(offer, theirs)
   places.map(place => @view.record_at(place))
 }
 
@@ -55,15 +56,15 @@ test "nothing is sent from a range that matched, or from one above or inside it"
   var session = begin(theirs.summary(ranges.root))
   session.split(ranges.root, ranges.root.parts().map(part => theirs.summary(part)))
 
-  expect session.hand_over([range("3*"), range(each("c*", "*", "ca*"))], []) fails :not_open
+  expect session.hand_over([range("3*"), range(each("c*", "*", "ca*"))]) fails :not_open
   expect session.records_handed_over([range("3*")], []) == [record("PUT b 2 y")]
 }
 
 test "a range is sent only once" {
   var session = begin(Summary {})
-  expect session.hand_over([ranges.root, ranges.root], []) fails :not_open
-  expect session.hand_over([ranges.root], []).size == 3
-  expect session.hand_over([ranges.root], []) fails :not_open
+  expect session.hand_over([ranges.root, ranges.root]) fails :not_open
+  expect session.hand_over([ranges.root]).size == 3
+  expect session.hand_over([ranges.root]) fails :not_open
   expect session.report.sent == 3
 }
 
@@ -71,6 +72,7 @@ test "a record isn't sent to a side that has it, or a newer one" {
   var session = begin(Summary {})
   theirs = [record("PUT a 1 x"), record("DEL b 2"), record("PUT c 2 stale")]
   expect session.records_handed_over([ranges.root], theirs) == [record("DEL c 3")]
+  expect session.report.sent == 1
 }
 
 test "records are unresolved while this side has some in an open range" {
@@ -78,10 +80,10 @@ test "records are unresolved while this side has some in an open range" {
   expect session.has_unresolved_records()
 
   session.split(ranges.root, every_part(unlike_any))
-  _ = session.hand_over([range("2*"), range("3*")], [])
+  _ = session.hand_over([range("2*"), range("3*")])
   expect session.has_unresolved_records()
 
-  _ = session.hand_over([range("c*")], [])
+  _ = session.hand_over([range("c*")])
   expect session.open.size == 13 and not session.has_unresolved_records()
 }
 
@@ -89,8 +91,8 @@ test "a range of more than a batch has to be split first" {
   count = each(256, 257)
   var session = Session(Frozen.of(state_of(List.filled_by(count, i => "DEL k{i} 1"))), Summary {})
   if count == 256 {
-    expect session.hand_over([ranges.root], []).size == 256
+    expect session.hand_over([ranges.root]).size == 256
   } else {
-    expect session.hand_over([ranges.root], []) fails :too_many
+    expect session.hand_over([ranges.root]) fails :too_many
   }
 }

@@ -284,16 +284,23 @@ pub fn has_saved(batch: [Record]) -> Bool {
   batch.all(record => saved.is_up_to_date_with(record))
 }
 
+// Whether the table has an older record for its key.
+pub fn would_replace(record: Record) -> Bool {
+  database.state().held_for(record) is some(held) and record.is_newer_than(held)
+}
+
+fn State.held_for(self, record: Record) -> Record? { @records.get((record.position, record.key)) }
+
 fn State.is_up_to_date_with(self, record: Record) -> Bool {
   claim result == @covers(record)
 
-  @records.get((record.position, record.key)) is some(held) and not record.is_newer_than(held)
+  @held_for(record) is some(held) and not record.is_newer_than(held)
 }
 
 // About how many bytes the table would gain by these records, or lose.
 pub fn growth_from(batch: [Record]) -> Int {
   saved = database.state()
-  batch.sum(record => match saved.records.get((record.position, record.key)) {
+  batch.sum(record => match saved.held_for(record) {
     some(held) => if record.is_newer_than(held) { record.size() - held.size() } else { 0 }
     none => record.size()
   })

@@ -5,11 +5,11 @@ import server/listener { Connection }
 import server/saved_state
 import server/slots
 import ./calls
-import ./corrections { Corrections }
+import ./corrections { Corrections, Unsaved }
 import ./holds { HoldId }
 import ./identity { ThisReplica }
 import ./peers { Peer }
-import ./protocol { Request, TableName }
+import ./protocol { RecordCount, Request, TableName }
 import ./ranges { Range }
 import ./records { Record }
 import ./repair
@@ -39,6 +39,10 @@ pub fn handle_connection(edit connection: Connection, listed: [Peer], table_name
       room.GaveWay(reason) => {
         Log.line("can't finish a peer's repair: {reason}")
         fail listener.EndReason.aborted
+      }
+      Unsaved(why) => {
+        Log.line("can't finish a peer's repair: {why}")
+        connection.send(if why.is_unsure() { "ERR unsure\n" } else { "ERR not_saved\n" })
       }
       repair.FailureKind(kind) => connection.send("ERR {kind.name}\n")
       error.Error(failure) => {
@@ -72,7 +76,10 @@ fn serve_requests(edit connection: Connection, listed: [Peer], table_name: Table
         Log.line("refused a session: the caller has another table, {named else "with no name"}")
         "ERR wrong_table"
       }
-      :step(_) => "ERR no_session"
+      :step(step) => {
+        if step is :swap(chosen, count) { protocol.skip_swap(edit connection, chosen, count) }
+        "ERR no_session"
+      }
       :repair(name, wanted) => {
         connection.flush()  // Earlier replies shouldn't wait for the whole repair.
         call_peer(listed, name, wanted, table_name)
@@ -89,9 +96,9 @@ fn serve_requests(edit connection: Connection, listed: [Peer], table_name: Table
   }
 }
 
-fn next_request(edit connection: Connection, hold: HoldId? = none) -> Request {
+fn next_request(edit connection: Connection) -> Request {
   connection.mark_idle()  // A shutdown doesn't wait for a connection that is between requests.
-  protocol.read_request(edit connection, hold)
+  protocol.read_request(edit connection)
 }
 
 fn look_up(key: Str) -> Text {
@@ -152,17 +159,21 @@ fn serve_session(edit connection: Connection, theirs: Summary, hold: HoldId) -> 
   }
 
   claim before state.save(batch) {
-    last next_request returned request and request is :step(:swap(_, sent)) and batch == sent
+    last protocol.read_piece returned sent and every record in batch { sent.has(record) }
   }
 
   // It hands over the ranges that the peer named, and goes by what the peer sent from them.
-  claim before Session.hand_over(_, named, known) {
-    last next_request returned request and request == :step(:swap(named, known))
+  claim before Session.hand_over(_, named) {
+    last next_request returned request and request is :step(:swap(sent, _)) and named == sent
+  }
+
+  claim before Session.hold_back(_, _, known) {
+    last protocol.read_piece returned sent and known == sent
   }
 
   // It only lists records that the session has just handed over.
   claim before protocol.send_listing(_, _, listed) {
-    last Session.hand_over returned outgoing and outgoing == listed
+    last Session.hand_over returned offer and every place in listed { offer.has(place) }
   }
 
   // It counts what it was given to save, and only reports if all of that was saved.
@@ -178,10 +189,10 @@ fn serve_session(edit connection: Connection, theirs: Summary, hold: HoldId) -> 
   var session = Session(view, theirs), saver = Corrections(hold)
   loop {
     room.note_buffer(hold, session.open_bytes())
-    match next_request(edit connection, hold) {
+    match next_request(edit connection) {
       :step(:split(range, parts)) => connection.send("{split(edit session, range, parts)}\n")
-      :step(:swap(chosen, incoming)) =>
-        swap_records(edit connection, edit session, edit saver, chosen, incoming)
+      :step(:swap(chosen, count)) =>
+        swap_records(edit connection, edit session, edit saver, chosen, count)
       :step(:end) => {
         saver.confirm()
         return "OK {session.report_text()}"
@@ -204,17 +215,24 @@ fn swap_records(
   edit session: Session,
   edit saver: Corrections,
   chosen: [Range],
-  incoming: [Record],
+  count: RecordCount,
 ) {
-  proved require records.have_right_hashes(incoming)
   claim before protocol.send_listing(_, source, _) { identical(source, (old session).view) }
 
-  outgoing = session.hand_over(chosen, incoming) catch refusal {
+  var outgoing = session.hand_over(chosen) catch refusal {
+    protocol.skip_swap(edit connection, chosen, count)
     connection.send("ERR {refusal.name}\n")
     return
   }
 
-  session.count_received(incoming.size, corrected: saver.save(incoming))
+  var left: Int = count
+  while left > 0 {
+    incoming = protocol.read_piece(edit connection, chosen, left, saver.hold)
+    left -= incoming.size
+    outgoing = session.hold_back(outgoing, incoming)
+    session.count_received(incoming.size, corrected: saver.save(incoming))
+  }
+
   protocol.send_listing(edit connection, session.view, outgoing)
 }
 

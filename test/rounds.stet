@@ -56,7 +56,8 @@ fn check_full_replica(set: [net.Port]) {
   io.remove_tree("data-{holder}")
 }
 
-// The small replica can't hold a swap from the large one, and still has to repair with the other.
+// The small replica runs out of memory amid the large one's rows, and still has to repair with the
+// other.
 fn check_running_out_of_memory(set: [net.Port]) {
   (small, large, other) = (set[0], set[1], set[2])
   large_server = replicas.start_in_set(large, set)
