@@ -48,9 +48,13 @@ pub fn Corrections.save(edit self, incoming: [Record]) -> Size {
       and (state.save(incoming) returned _ or last state.has_saved(incoming) returned true)
   }
 
-  // It saves no other records, and only counts what the saves kept.
+  // It saves no other records. Unless a save fails, it counts just what was kept.
   claim before state.save(batch) {
     every record in batch { incoming.has(record) }
+  }
+
+  claim if state.save never failed {
+    (last state.save returned kept and result == kept) or (state.save never called and result == 0)
   }
 
   if @has_stopped or state.has_saved(incoming) { return 0 }

@@ -57,6 +57,19 @@ pub fn Ledger.note_bulk(edit self, id: HoldId) {
 
 // A request is short of memory, and would make the table grow by `growth` bytes.
 pub fn Ledger.ask_to_give_way(edit self, growth: Int) {
+  // Only a replica that was full without it lets a session keep memory, and only from a write that
+  // adds data. One that holds none is never ended.
+  claim every id: HoldId {
+    if (old @holds).get(id) is some(was) {
+      @holds.get(id) is some(hold)
+        and if was.is_stale or was.is_bulky {
+          hold.is_asked or (was.began_full and growth > 0)
+        } else {
+          hold.is_asked == was.is_asked
+        }
+    }
+  }
+
   for _, edit hold in @holds {
     if hold.is_in_the_way(growth) { hold.is_asked = true }
   }

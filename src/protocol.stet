@@ -105,6 +105,12 @@ pub fn read_piece(
   hold: HoldId,
 ) -> List<Record> {
   claim if succeeds { records.have_right_hashes(result) }
+  claim if succeeds {
+    every record in result {
+      any range in chosen { range.has(record.position) }
+    }
+  }
+
   claim if succeeds and left > 0 { 1 <= result.size <= left }
 
   var piece = List<Record>(), bytes = 0

@@ -97,8 +97,9 @@ fn converse(
   // It only compares once it has ruled out that it's talking to itself.
   claim before Session.new(_, _) { rule_out_self returned _ }
 
-  // It never takes a second view of the table.
-  claim saved_state.Database.state.calls.size <= 1 except [Corrections.save]
+  // It never takes a second view of the table, and only reads the live one to save to it.
+  claim state.take_view.calls.size <= 1
+  claim never uses saved_state.Database.state except [state.take_view, Corrections.save]
 
   // It compares with the summaries that the peer sent, and saves the records that the peer sent.
   claim before Session.new(_, compared) {
@@ -130,7 +131,7 @@ fn converse(
         and received == batch.size)
   }
 
-  view = database.state()
+  view = state.take_view()
   ours = view.summary(ranges.root)
   theirs = begin(edit connection, ours, table_name)
 
@@ -250,9 +251,13 @@ fn descend(
   }
 
   claim before state.save(batch) {
-    last protocol.read_piece returned sent and every record in batch {
-      sent.has(record) and any difference in found { difference.range.has(record.position) }
+    every record in batch {
+      any difference in found { difference.range.has(record.position) }
     }
+  }
+
+  claim before state.save(batch) {
+    last protocol.read_piece returned sent and every record in batch { sent.has(record) }
   }
 
   groups = differences.batches(found.filter(it => it.is_ready_to_swap()))
@@ -351,7 +356,13 @@ fn swap_records(
 
   claim before protocol.send_swap(_, _, source, _) { identical(source, (old session).view) }
 
-  // Each record that it sends is from the ranges that it names.
+  // Each record that it saves or sends is from the ranges that it names.
+  claim before state.save(batch) {
+    every record in batch {
+      any range in chosen { range.has(record.position) }
+    }
+  }
+
   claim before protocol.send_swap(_, named, source, listed) {
     if source.has_records_in_place() {
       every place in listed {

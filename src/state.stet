@@ -278,6 +278,9 @@ spec fn has_each_key_once(batch: [Record]) -> Bool {
   }
 }
 
+// For a session. It has a name so that claims can tell it from a passing look at the table.
+pub fn take_view() -> Frozen<State> { database.state() }
+
 // Whether each of the records is on disk already, or a newer one is.
 pub fn has_saved(batch: [Record]) -> Bool {
   saved = database.state()

@@ -17,7 +17,7 @@ import ./room
 import ./rounds
 import ./session_limit
 import ./sessions { Session }
-import ./state { database }
+import ./state { database, Place, State }
 import ./status { Status }
 import ./summaries { PartSummaries, Summary }
 
@@ -149,8 +149,9 @@ fn status_text(listed: [Peer]) -> Text {
 
 // Replies to BEGIN and to the steps after it, and returns the reply to END.
 fn serve_session(edit connection: Connection, theirs: Summary, hold: HoldId) -> Text {
-  // It never takes a second view of the table.
-  claim saved_state.Database.state.calls.size <= 1 except [Corrections.save]
+  // It never takes a second view of the table, and only reads the live one to save to it.
+  claim state.take_view.calls.size <= 1
+  claim never uses saved_state.Database.state except [state.take_view, Corrections.save]
 
   // It compares with the summaries that the peer sent, and saves the records that the peer sent.
   claim before Session.new(_, compared) { compared == theirs }
@@ -181,9 +182,10 @@ fn serve_session(edit connection: Connection, theirs: Summary, hold: HoldId) -> 
     last Corrections.save(_, batch) returned kept and corrected == kept and received == batch.size
   }
 
+  claim Corrections.new.calls.size <= 1
   claim before Session.report_text(_) { Corrections.confirm returned _ }
 
-  view = database.state()
+  view = state.take_view()
   connection.send("OK {view.summary(ranges.root).text()}\n")
 
   var session = Session(view, theirs), saver = Corrections(hold)
@@ -219,14 +221,21 @@ fn swap_records(
 ) {
   claim before protocol.send_listing(_, source, _) { identical(source, (old session).view) }
 
-  var outgoing = session.hand_over(chosen) catch refusal {
+  // It only leaves out records that the peer has shown it has, or has newer.
+  claim before protocol.send_listing(_, source, listed) {
+    last Session.hand_over returned offer and is_left_of(offer, source, listed)
+  }
+
+  offer = session.hand_over(chosen) catch refusal {
     protocol.skip_swap(edit connection, chosen, count)
     connection.send("ERR {refusal.name}\n")
     return
   }
 
-  var left: Int = count
+  var outgoing = copy offer, left: Int = count
   while left > 0 {
+    invariant is_left_of(offer, session.view, outgoing)
+
     incoming = protocol.read_piece(edit connection, chosen, left, saver.hold)
     left -= incoming.size
     outgoing = session.hold_back(outgoing, incoming)
@@ -234,6 +243,16 @@ fn swap_records(
   }
 
   protocol.send_listing(edit connection, session.view, outgoing)
+}
+
+spec fn is_left_of(offer: [Place], view: State, listed: [Place]) -> Bool {
+  if view.has_records_in_place() {
+    every place in offer {
+      listed.has(place) or any protocol.read_piece(_, _, _, _) returned piece {
+        sessions.is_known_at(view, place, piece)
+      }
+    }
+  }
 }
 
 pub fn send_goodbye(socket: net.Conn, reason: listener.EndReason) {
