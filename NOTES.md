@@ -1,7 +1,7 @@
 # Notes
 
 ## Open questions
-None.
+- Is it enough for rule 15 that a session's memory is freed? If its view kept rows of under 16,000 bytes, the runtime can only reuse that memory for rows like those, until a restart. So after a session has grown to the limit, updates and such rows are served, but a batch of several MB, or many large rows, may be refused where they weren't before. Giving way sooner would lessen that, and would end repairs that succeed today.
 
 ## Rules that must always hold
 1. The same records always give the same checksums, whatever order they arrived in.
@@ -50,9 +50,8 @@ None.
 - A connection is closed if it's silent for 60 s. REPAIR gives up on a peer that's silent for 30 s, or that it can't reach in 10 s.
 - There's room for one connection for each 34 MB of memory, whether it's idle or not: 7 in 256 MB, and 31 in 1 GB.
 - The whole table has to fit in memory. Once three quarters of that is in use, a write or a correction that adds data gets `ERR not_saved`. By then, values of 16,000 bytes or more take at least half of it. Below 160 MB, that holds only if no batch was over 8 MB.
-- To take in a full batch, a replica needs about 50 MB to spare, so one with 64 MB can't be filled with the largest rows.
+- To take in a client's full batch of the largest rows, a replica needs about 50 MB to spare.
 - A session saves no more once its view leaves too little memory, and still hands over its own records. The call then fails with `not_saved` if the store refused one of the caller's corrections, and otherwise with `peer_failed`. A full replica whose rows are under 16,000 bytes only corrects about 1% of its memory in each repair.
 - A session gives way once a write is refused for lack of memory, or would have too little to run in. It doesn't if it holds next to nothing, or if the replica was already full when it began and the write would add to that. A server's session gives way by closing its connection.
 - For a second or two after a session, a write that finds the memory full may wait for the session's share to be freed.
-- The memory that a view of short rows has taken is afterward only reused for rows like those, until a restart.
 - A request that runs out of memory has its connection reset, with no reply. That includes a REPAIR. If one call of a round runs out, that peer is listed as `ERR peer_failed` and the round goes on. STATUS gives `last=peer_failed` for either.

@@ -95,7 +95,7 @@ The proofs cover the table, and the steps that a session or a round is made of. 
 
 Two gaps apply to all of the rules below, and are only tested:
 - **The text on the wire.** It's proved that a record's line reads back as that record. It isn't proved that requests, replies, ranges, summaries and table names are written and read correctly, or that the records chosen for a swap are each written once, with nothing else.
-- **Two replicas together.** Each side's steps are proved, but not that they add up to a whole repair over a connection, or that a repair finishes. REVIEWS.md has cases where one doesn't, for lack of memory.
+- **Two replicas together.** Each side's steps are proved, but not that they add up to a whole repair over a connection, or that a repair finishes.
 
 | Rule | Proved | Only tested |
 |-|-|-|
@@ -103,16 +103,18 @@ Two gaps apply to all of the rules below, and are only tested:
 | Newer is never replaced by older | No change removes a saved record, or replaces it by one that isn't newer. That's also checked at each write. A version never goes down, and a deleted row only comes back with a higher one. Of any different records for a key, exactly one is the newest. | Which of two values wins a tie. |
 | Nothing is sent from a range that matched | Once a range has matched, a session never chooses a record from it to send. A swap is only given the records that the session chose. | That the server refuses a record from outside the swapped ranges. |
 | A session's view is steady | Each side takes at most one view of the table in a session, and that view never changes. | That it's taken as the session begins, and that the summaries sent are the view's. |
-| Both copies end up with the newest | A range that differs stays open until it's split or swapped, and a REPAIR that reports has left none open in its range. A swap chooses all of its ranges' records, except those that the other side has shown it has, or has newer. If each side saves what the other chose, both have the newest there. Each side compares with the summaries that it was sent, and saves no records but those it was sent. | That each swap's records do get saved. |
+| Both copies end up with the newest | A range that differs stays open until it's split or swapped, and a REPAIR that reports has left none open in its range. A swap chooses all of its ranges' records, except those that the other side has shown it has, or has newer. If each side saves what the other chose, both have the newest there. Each side compares with the summaries that it was sent, and saves no records but those it was sent. | That all of a swap's records are read and handed on to be saved. |
+| A repair only answers `OK` if both sides saved all | Neither side reports unless each piece of a swap that it tried to save was saved, or had nothing newer than what's on disk. | That a server's failure reaches the caller, and that a side which can't save still hands over its own records. |
 | A range's repair keeps to its range | The caller swaps, sends and saves nothing outside the range. The peer only chooses records from the ranges that a swap names, and only saves those that it was sent. | That the range is the one in the request, and that no range is split unless it's on the way down or inside. |
 | A confirmed write is never lost | Merging a batch into the table leaves each of its records there, or a newer one. | That each write is merged and on disk before it's confirmed, and that writes and corrections survive crashes and power failures. |
-| The report is true | Each step adds the right amounts to `compared`, `matched` and `sent`. What's added to `received` is the size of a batch that was saved, and to `corrected` the count that its save gave. Merging a batch counts just the newer records, if no key comes twice. | That every swap is counted once, that a save gives its merge's count, and `unresolved` and `peer_corrected`. |
+| The report is true | Each step adds the right amounts to `compared`, `matched` and `sent`. What's added to `received` is the size of a piece of a swap, and to `corrected` the count that its save gave, if no save of it failed. Merging a batch counts just the newer records, if no key comes twice. | That every piece is counted once, that a save gives its merge's count, and `unresolved` and `peer_corrected`. |
 | No record moves between tables whose names differ | A replica only serves a session if BEGIN gave its own table's name, or neither side has one. A REPAIR gives this replica's name, and only starts its session once the peer has accepted. | That the name is the one from `--table`, and that records only move in a session. That a scheduled round gives the name too has only been tried by hand. |
 | REPAIR only reports on another replica | It compares nothing until a check has passed: either this replica counted no BEGIN while it waited for the reply to its own, or the peer didn't know this replica's random key. | That each BEGIN is counted and the key is recognized, so that the check catches the replica itself, and no other. |
 | A round brings the replica and its `OK` peers into step | The rule that chooses which peers to call again leaves out none that needs it. That supposes that a call which succeeds gives each side the other's records for good, and that equal summaries mean equal records. A round makes at most twice as many calls as it has peers, and a call only counts as a success if its repair finished. | The rule as a whole, with up to five replicas whose rounds and writes overlap, and with three under faults. That includes that the second calls are made, that a peer is only listed as `OK` if all of its calls succeeded, that none gets a third, that rounds take turns, and a call that runs out of memory or meets a shutdown. |
+| No session's memory costs a client a read or a write | When a client is short of memory, each session that's noted as holding some is asked to give way, unless the replica was full when it began and the write adds data. No other is asked. | The rule as a whole: noting what a session holds, seeing the shortage in time, ending the session and trying the write again. |
 | STATUS never flatters | A peer's `age` only moves after a finished repair with that peer, which left none of this replica's records in an unresolved range. A repair of the whole table always counts. The age runs from before the latest such repair began, and is rounded up. | That a finished repair has delivered all that was confirmed in the ranges that it dealt with, that a range's repair moves the age whenever it may, that each failure is noted, and that the times come from the steady clock. |
 
-GET's answer, the schedule, the time that shutdown takes, the limits on sessions and on silence, and the memory that a repair needs are only tested. So is the rule that a full replica with 128 MB or more can refill its peer.
+GET's answer, the schedule, the time that shutdown takes, the limits on sessions, on clients' calls and on silence, the memory that a repair needs, and that each of several repairs corrects something, are only tested. So is the rule that a full replica with 128 MB or more can refill its peer.
 
 In src/wire.tests, a referee checks every line of real repairs, and both reports, against plain copies of the tables. Those repairs are of the whole table or of one range, have up to 1,000 keys, go down to the last digit, and have writes arrive on either side at each step.
 

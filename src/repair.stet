@@ -114,6 +114,10 @@ fn converse(
     last protocol.read_piece returned sent and every record in batch { sent.has(record) }
   }
 
+  claim before Corrections.save(_, batch) {
+    last protocol.read_piece returned sent and batch == sent
+  }
+
   // It goes first in a swap, so it can't know of any record that the peer has no use for.
   claim Session.hold_back never called
 
@@ -258,6 +262,10 @@ fn descend(
 
   claim before state.save(batch) {
     last protocol.read_piece returned sent and every record in batch { sent.has(record) }
+  }
+
+  claim before Corrections.save(_, batch) {
+    last protocol.read_piece returned sent and batch == sent
   }
 
   groups = differences.batches(found.filter(it => it.is_ready_to_swap()))

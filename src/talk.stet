@@ -163,6 +163,10 @@ fn serve_session(edit connection: Connection, theirs: Summary, hold: HoldId) -> 
     last protocol.read_piece returned sent and every record in batch { sent.has(record) }
   }
 
+  claim before Corrections.save(_, batch) {
+    last protocol.read_piece returned sent and batch == sent
+  }
+
   // It hands over the ranges that the peer named, and goes by what the peer sent from them.
   claim before Session.hand_over(_, named) {
     last next_request returned request and request is :step(:swap(sent, _)) and named == sent
