@@ -24,7 +24,7 @@ Give each table a name with `--table NAME`, so that a mistyped `--peer` can't mi
 
 There's no sign-in or encryption, so listen only on a network that you trust.
 
-A replica with 128 MB or more still hands over all that it has confirmed when it's full, and large values take at least half of its memory by then. Below 160 MB, those promises hold only if no batch was over 8 MB. After larger ones it may refuse writes sooner, or stall and reset every request for about a minute. Nothing is lost, and a restart clears the stall. A small replica that fills up after large batches pauses once to rewrite its log, for a second or two in 256 MB.
+A replica with 128 MB or more still hands over all that it has confirmed when it's full, and large values take at least half of its memory by then. Below 160 MB, those promises hold only if no batch was over 8 MB. After larger ones it may refuse writes sooner, or stall and reset every request for about a minute. Nothing is lost, and a restart clears the stall. As a small replica fills up with large batches, a write may wait while it rewrites its log, for about a second in 256 MB.
 
 A session keeps its view of the table in memory, which costs more as writes arrive. If there isn't enough for both the session and a client, the session gives way. It keeps its corrections, the call gives `peer_failed`, and the log of the replica that was short says why. The next repair goes on from there.
 

@@ -1,57 +1,69 @@
-// Finishes the store's rewrite of its log, when a request would have no room to.
+// Finishes the store's rewrite of its log while there's still memory for that.
 //
 // Each change takes a step of any rewrite that's under way, even if it saves nothing. The last step
 // needs twice the memory of the largest change since the rewrite began. A request that's stopped
-// in that step leaves the memory in use, and every request is then reset for up to a minute. A
-// background task isn't held to a request's limits, so it can get through.
+// in that step leaves the memory in use, and every request is then reset for up to a minute. So a
+// background task, which isn't held to a request's limits, gets it done before the memory fills.
 import runtime
 import serving
 import tasks
+import ./records { Record }
 import ./state { database }
 
-pub shared port Rewrites = Backlog { note_change, largest_change, ask, is_asked, clear }
+// After a rewrite, the store doesn't begin another until its log has grown by more than this.
+const quiet_bytes = 56 << 20
 
-// `largest_change` is in bytes, since this module last rewrote the log.
-pub type Backlog { largest_change: Int = 0, is_asked: Bool = false }
+pub shared port Rewrites = Backlog { note_change, largest_with, ask, is_asked, note_rewrite }
+
+// `largest` is the bytes of the largest change that a rewrite may have to copy.
+pub type Backlog { largest: Int = 0, quiet_bytes_left: Int = 0, is_asked: Bool = false }
 
 pub fn Backlog.new() -> Backlog { Backlog {} }
 
-pub fn Backlog.note_change(edit self, bytes: Int) { @largest_change = max(@largest_change, bytes) }
+pub fn Backlog.note_change(edit self, bytes: Int) {
+  @largest = @largest_with(bytes)
+  @quiet_bytes_left = max(0, @quiet_bytes_left - bytes)
+}
 
-pub fn Backlog.largest_change(self) -> Int { @largest_change }
+// What `largest` would be after a change of that many bytes.
+pub fn Backlog.largest_with(self, bytes: Int) -> Int {
+  if bytes <= @quiet_bytes_left { @largest } else { max(@largest, bytes) }
+}
 
 pub fn Backlog.ask(edit self) { @is_asked = true }
 
 pub fn Backlog.is_asked(self) -> Bool { @is_asked }
 
-pub fn Backlog.clear(edit self) { self = Backlog {} }
+pub fn Backlog.note_rewrite(edit self) { self = Backlog { quiet_bytes_left: quiet_bytes } }
 
 const backlog_changed = tasks.Notify.new()
 
+// About how many bytes the batch takes in the log, along with the summaries that it changes.
+pub fn logged_size(batch: [Record]) -> Int { records.size_of(batch) + 256 * batch.size }
+
 // Call this before each change.
-pub fn finish_if_too_costly() {
-  if not is_too_costly(Rewrites.largest_change()) { return }
+pub fn make_way_for(bytes: Int) {
+  if not is_last_chance(bytes) or serving.is_shutting_down() { return }
 
   Rewrites.ask()
   backlog_changed.wake_all()
-
-  // The limit is for a shutdown, when nobody is left to do it.
-  _ = backlog_changed.wait_until(1s, () => not Rewrites.is_asked())
+  _ = backlog_changed.wait_until(test: () => not Rewrites.is_asked())
 }
 
-// A change of under a 64th of the memory leaves a step that even a full replica has room for.
-fn is_too_costly(largest_change: Int) -> Bool {
+// Whether the last step might not fit once this change is saved, and another like it has arrived.
+// Even a full replica has room for it if no change was over a 64th of the memory.
+fn is_last_chance(bytes: Int) -> Bool {
   limit = runtime.read(:memory_limit) else return false
   in_use = runtime.read(:memory_long_lived) else return false
-  last_step = 2 * largest_change + limit / 64  // with a margin
-  largest_change > limit / 64 and in_use + last_step > serving.Split.shut.of(limit)
+  (largest, margin) = (Rewrites.largest_with(bytes), limit / 64)
+  largest > margin and in_use + 2 * bytes + 2 * largest + margin > serving.Split.shut.of(limit)
 }
 
-// Runs in the background until it's canceled. Nothing else is served during a rewrite.
+// Runs in the background until it's canceled.
 pub fn run() {
   while backlog_changed.wait_until(test: () => Rewrites.is_asked()) {
     database.erase_removed_data() catch e { Log.line("can't rewrite the log: {e}") }
-    Rewrites.clear()
+    Rewrites.note_rewrite()
     backlog_changed.wake_all()
   }
 }

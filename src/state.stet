@@ -313,11 +313,12 @@ pub fn growth_from(batch: [Record]) -> Int {
 pub fn save(batch: [Record]) -> Size {
   proved require records.have_right_hashes(batch)
 
-  rewrites.finish_if_too_costly()
+  bytes = rewrites.logged_size(batch)
+  rewrites.make_way_for(bytes)
   growth = if Holds.did_any_begin_full() { growth_from(batch) } else { 0 }
   kept = database.change(rules.no_caller(), (state, _) => state.merge_all(batch))
   if kept > 0 {
-    Rewrites.note_change(records.size_of(batch))
+    Rewrites.note_change(bytes)
     Holds.note_change(growth)
   }
 
