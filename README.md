@@ -59,7 +59,7 @@ Requests and replies are lines of UTF-8, with one space between words.
 
 A **range's repair** lets you take a large one in slices, such as `0*` to `f*`, or mend one key first by the start of its hash. It compares `*`, and splits each range on the way down to the one asked for. It's done if one of those matches, and otherwise repairs that range in both directions. No record outside it is sent or changed. `compared` and `matched` include the way down, and `unresolved` counts the ranges outside that were found to differ and were left alone.
 
-A replica that **can't save**, for lack of disk or memory, still hands over its own records. The repair goes through its whole range, so a peer that has room gets all that's newer there. If anything went unsaved, the call then fails, with `not_saved` or `unsure` if that was the caller, and otherwise with `peer_failed`.
+A replica that **can't save**, for lack of disk or memory, still hands over its own records. The repair goes through its whole range, so a peer that has room gets all that's newer there. If anything went unsaved, the call then fails, with `not_saved` or `unsure` if one of the caller's own saves failed, and otherwise with `peer_failed`.
 
 A **round** repairs the whole table with each peer in list order, and then once more with those that may have missed a later peer's records. A peer whose call fails isn't called again in that round. Its line is `peer ERR word`, with the word that REPAIR would have given, and the log says why. The others get `peer OK corrected=c peer_corrected=p`, added over their calls. They and this replica then have the newest of all that any of them had when the round began. The reply is `OK n` if some peer succeeded, and every one that didn't is `own_peer`. The connection stays open in any case. A replica runs one round at a time, so a SYNC waits for any that's running, and other requests are served meanwhile.
 
@@ -111,7 +111,7 @@ Two gaps apply to all of the rules below, and are only tested:
 | No record moves between tables whose names differ | A replica only serves a session if BEGIN gave its own table's name, or neither side has one. A REPAIR gives this replica's name, and only starts its session once the peer has accepted. | That the name is the one from `--table`, and that records only move in a session. That a scheduled round gives the name too has only been tried by hand. |
 | REPAIR only reports on another replica | It compares nothing until a check has passed: either this replica counted no BEGIN while it waited for the reply to its own, or the peer didn't know this replica's random key. | That each BEGIN is counted and the key is recognized, so that the check catches the replica itself, and no other. |
 | A round brings the replica and its `OK` peers into step | The rule that chooses which peers to call again leaves out none that needs it. That supposes that a call which succeeds gives each side the other's records for good, and that equal summaries mean equal records. A round makes at most twice as many calls as it has peers, and a call only counts as a success if its repair finished. | The rule as a whole, with up to five replicas whose rounds and writes overlap, and with three under faults. That includes that the second calls are made, that a peer is only listed as `OK` if all of its calls succeeded, that none gets a third, that rounds take turns, and a call that runs out of memory or meets a shutdown. |
-| No session's memory costs a client a read or a write | When a client is short of memory, each session that's noted as holding some is asked to give way, unless the replica was full when it began and the write adds data. No other is asked. | The rule as a whole: noting what a session holds, seeing the shortage in time, ending the session and trying the write again. |
+| No session's memory costs a client a read or a write | Once a shortage has been seen, each session that's noted as holding memory is asked to give way, unless the replica was noted as full when it began and the write adds data. No other is asked. | The rule as a whole: noting what a session holds, seeing the shortage in time, ending the session and trying the write again. |
 | STATUS never flatters | A peer's `age` only moves after a finished repair with that peer, which left none of this replica's records in an unresolved range. A repair of the whole table always counts. The age runs from before the latest such repair began, and is rounded up. | That a finished repair has delivered all that was confirmed in the ranges that it dealt with, that a range's repair moves the age whenever it may, that each failure is noted, and that the times come from the steady clock. |
 
 GET's answer, the schedule, the time that shutdown takes, the limits on sessions, on clients' calls and on silence, the memory that a repair needs, and that each of several repairs corrects something, are only tested. So is the rule that a full replica with 128 MB or more can refill its peer.
