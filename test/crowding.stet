@@ -3,7 +3,7 @@
 import net
 import settings
 import tasks
-import ./replicas { Client }
+import ./replicas { begin_session }
 import ./updates { Updater }
 
 // These are for 128 MB, of which a table may take three quarters.
@@ -24,12 +24,6 @@ fn main() {
 fn Rows.line(self, number: Int) -> Text { "PUT k{number} 1 {"v".repeat(@value_size)}" }
 
 fn Rows.batch_size(self) -> Int { min(256, 262_144 / @value_size) }
-
-fn begin_session(port: net.Port) -> Client {
-  var caller = Client(port)
-  if not caller.ask("BEGIN 0:0000000000000000\n").starts_with("OK ") { panic("no session began") }
-  caller
-}
 
 // Each kind of write meets a new session.
 fn check_writes(port: net.Port, rows: Rows) {

@@ -96,6 +96,18 @@ pub fn ask(port: net.Port, request: Str) -> Text {
   client.ask(request)
 }
 
+pub fn begin_session(port: net.Port) -> Client {
+  var caller = Client(port)
+  if not caller.ask("BEGIN 0:0000000000000000\n").starts_with("OK ") { panic("no session began") }
+  caller
+}
+
+// A caller begins a session, says no more while the work runs, and then hangs up.
+pub fn during_session<E>(port: net.Port, work: fn() fails E) {
+  _caller = begin_session(port)
+  work()
+}
+
 pub fn write(port: net.Port, count: Int, line: fn(Int) -> Text, batch_size: Int = 256) {
   for first in 0..count by batch_size {
     size = min(batch_size, count - first)
