@@ -145,6 +145,18 @@ pub fn repair(title: Str, port: net.Port, expected: Str) {
   if not report.ends_with("unresolved=0 {expected}") { panic("the report is wrong") }
 }
 
+// Each repair has to correct something in the stale replica.
+pub fn repair_until_done(stale: net.Port, caller: net.Port, max_repairs: Int) {
+  for _ in 0..max_repairs {
+    before = ask(stale, "SUM *\n")
+    reply = ask(caller, "REPAIR\n")
+    if ask(stale, "SUM *\n") == before { panic("a repair corrected nothing") }
+    if reply.starts_with("OK ") { return }
+  }
+
+  panic("it took too many repairs")
+}
+
 pub fn expect_equal_tables(left: net.Port, right: net.Port) {
   if ask(left, "SUM *\n") != ask(right, "SUM *\n") { panic("the replicas still differ") }
 }
