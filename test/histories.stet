@@ -1,5 +1,6 @@
 // Whatever has happened to a full replica, and whatever the size of its rows, it takes each update
-// that adds no data. A free port is in PORT, and the peer uses the next.
+// that adds no data, and a repair brings it 100 of those or more. A free port is in PORT, and the
+// peer uses the next.
 import exec
 import net
 import random
@@ -16,6 +17,7 @@ table Mix | least: Int | most: Int {
 
 type Event =
   | repair           // with a peer that has newer rows
+  | catch_up         // with such a peer, in as many repairs as it takes
   | silent_caller    // who holds a session open during updates
   | several_callers  // whose sessions begin at different times
   | more_rows        // until it's full again
@@ -53,6 +55,10 @@ fn History.run(edit self) {
       :repair => {
         @update_peer(1_000)
         _ = ask(@draw_side(), "REPAIR\n")
+      }
+      :catch_up => {
+        @update_peer(1_000)
+        replicas.repair_until_done(@port, caller: @draw_side(), max_repairs: 10)
       }
       :silent_caller => replicas.during_session(@port, () => @update(700))
       :several_callers => replicas.during_session(@port, () => {
@@ -112,9 +118,12 @@ fn History.update(edit self, count: Int) {
   }
 }
 
-// Brings the peer up to date, and then gives it newer rows of the same sizes.
+// Brings the two into step, and then gives the peer newer rows of the same sizes.
 fn History.update_peer(edit self, count: Int) {
-  _ = ask(@port + 1, "REPAIR\n")
+  if not any _ in 0..20 { ask(@port + 1, "REPAIR\n").starts_with("OK ") } {
+    panic("it took too many repairs")
+  }
+
   lines = List.filled_by(count, _ => @draw_update(may_shrink: false))
   replicas.write(@port + 1, count, i => copy lines[i])
 }
