@@ -19,6 +19,7 @@ fn main() {
   for (load, caller) in cases { check_updates_after_repair(port, load, caller) }
 
   check_silent_caller(port)
+  for caller in [port, peer] { check_older_folder(port, caller) }
 }
 
 fn check_updates_after_repair(port: net.Port, load: Load, caller: net.Port) {
@@ -37,4 +38,19 @@ fn check_silent_caller(port: net.Port) {
   _ = tasks.sleep(2s)
   usual.update(port, version: 3)
   replicas.discard(server, port)
+}
+
+// Earlier builds took this many rows in 128 MB. This one is lent more memory to write them.
+fn check_older_folder(port: net.Port, caller: net.Port) {
+  first_run = replicas.start(port, peer_port: port + 1, memory: "256M")
+  replicas.write(port, 22_000, i => usual.line(i, 1, "v"), batch_size: 16)
+  replicas.stop(first_run)
+
+  server = replicas.start(port, peer_port: port + 1, memory: usual.memory)
+  peer_server = replicas.start(port + 1, peer_port: port, memory: "4G")
+  usual.update(port, version: 2)
+  if not ask(caller, "REPAIR\n").starts_with("OK ") { panic("the refill failed") }
+  replicas.expect_equal_tables(port, port + 1)
+  replicas.discard(server, port)
+  replicas.discard(peer_server, port + 1)
 }
