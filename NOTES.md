@@ -1,7 +1,8 @@
 # Notes
 
 ## Open questions
-- Is it enough for rule 15 that a session's memory is freed? If its view kept rows of under 16,000 bytes, the runtime can only reuse that memory for rows like those, until a restart. So after a session has grown to the limit, updates and such rows are served, but a batch of several MB, or many large rows, may be refused where they weren't before. Giving way sooner would lessen that, and would end repairs that succeed today.
+- In a table of several sizes, which rows are "like those it has" in rule 15? Gaps are only reused for the sizes that were replaced. If sessions each replace rows of just one size, the others may lose more than a twentieth of their room until a restart. With five sizes, and nine tenths full, I measured two fifths. To prevent that, every session would have to stop at 2% of the memory.
+- Does rule 18 have to hold when a restart alone overfills the memory? The store can need a twelfth more to load a table than it had while running, as with 128 MB of values of 45 to 65 bytes. From 77% a repair corrects only a few dozen rows, and from 78% about half of all updates are refused, with or without a session. More memory cures it.
 
 ## Rules that must always hold
 1. The same records always give the same checksums, whatever order they arrived in.
@@ -18,8 +19,10 @@
 12. STATUS never flatters: all that this replica had confirmed `age` seconds ago has reached that peer, or something newer has.
 13. A range's repair sends and changes no record outside that range, on either side.
 14. A repair only answers `OK` if both sides saved all that they were due. Nothing unsaved is confirmed or counted as corrected.
-15. No session's memory makes a replica refuse a read or a write that it would otherwise serve.
+15. No session's memory makes a replica refuse a read or a write that it would otherwise serve, except that until a restart it may have less room for large batches, or for rows of another size. It keeps its room for rows like those it has, within a twentieth.
 16. With 128 MB or more, repairs bring in whatever newer records the replica would accept as plain writes, whichever side calls. With no other traffic, each corrects something until it's done.
+17. No session, open or ended, makes a replica refuse an update that adds no data.
+18. With 128 MB or more and no other traffic, twenty repairs are enough to bring a full replica 2,000 same-size updates, of up to 12,000 bytes each, whichever side calls.
 
 ## Other rules
 - A range is of the keys' hashes, so you can't repair just the keys from `a` to `f`.
@@ -49,9 +52,11 @@
 - A session is cut off after 30 minutes. A REPAIR, or one call of a round, counts as a session on both sides.
 - A connection is closed if it's silent for 60 s. REPAIR gives up on a peer that's silent for 30 s, or that it can't reach in 10 s.
 - There's room for one connection for each 34 MB of memory, whether it's idle or not: 7 in 256 MB, and 31 in 1 GB.
-- The whole table has to fit in memory. Once three quarters of that is in use, a write or a correction that adds data gets `ERR not_saved`. By then, values of 16,000 bytes or more take at least half of it. Below 160 MB, that holds only if no batch was over 8 MB.
+- The whole table has to fit in memory. Once 72.5% of that is in use, or 74.5% if its rows average 16,000 bytes or more, a write or a correction that adds data gets `ERR not_saved`, unless it only lengthens values by a few bytes. By then, values of 16,000 bytes or more take at least half of it. Below 160 MB, that holds only if no batch was over 8 MB.
+- The gaps that sessions have left raise that limit, up to 75%, until a restart. So a full replica may take a few more rows after a repair.
 - To take in a client's full batch of the largest rows, a replica needs about 50 MB to spare.
-- A session saves no more once its view leaves too little memory, and still hands over its own records. The call then fails with `not_saved` if the store refused one of the caller's corrections, and otherwise with `peer_failed`. A full replica whose rows are under 16,000 bytes only corrects about 1% of its memory in each repair.
-- A session gives way once a write is refused for lack of memory, or would have too little to run in. It doesn't if it holds next to nothing, or if the replica was already full when it began and the write would add to that. A server's session gives way by closing its connection.
+- A session saves no more once its view leaves too little memory, and still hands over its own records. The call then fails with `not_saved` if one of the caller's corrections was refused, and otherwise with `peer_failed`.
+- For each 128 MB of its memory, a full replica corrects at least 100 rows of up to 12,000 bytes in each repair. If all of its rows are stale, it needs up to about 50 repairs.
+- A session gives way once a write is refused for lack of memory, or would have too little to run in, or would take its view past its share. On a full replica, that's after a hundred or more updates for each 128 MB. It doesn't if it holds next to nothing, or if the replica was already full when it began and the write would add to that. A server's session gives way by closing its connection.
 - For a second or two after a session, a write that finds the memory full may wait for the session's share to be freed.
 - A request that runs out of memory has its connection reset, with no reply. That includes a REPAIR. If one call of a round runs out, that peer is listed as `ERR peer_failed` and the round goes on. STATUS gives `last=peer_failed` for either.

@@ -2,15 +2,11 @@
 // still has to hand over its own records, so a failure is kept until the session's end, in place of
 // its report.
 import error
+import ./gaps { large_record_size }
 import ./holds { HoldId }
 import ./records { Record }
 import ./room
 import ./state
-
-// Once a stale view has filled the memory, the store refuses replacements now and then. A session
-// goes on with large records, whose memory all comes back when it ends. Small ones would leave gaps
-// that count as used, so they wait for the next repair.
-const large_record_size = 16_000
 
 pub type Corrections {
   pub readonly hold: HoldId,
@@ -86,7 +82,8 @@ fn Corrections.save_whole(edit self, incoming: [Record]) -> Size {
   }
 }
 
-// A full replica refuses new keys, but takes most records that replace others.
+// A full replica refuses new keys, but takes most records that replace others. After one of those
+// is refused, it only goes on with large ones, which leave no gaps.
 fn Corrections.save_replacements(edit self, incoming: [Record]) -> Size {
   proved require records.have_right_hashes(incoming)
 

@@ -114,7 +114,7 @@ pub fn read_piece(
   claim if succeeds and left > 0 { 1 <= result.size <= left }
 
   var piece = List<Record>(), bytes = 0
-  while piece.size < left and (piece.is_empty() or bytes < room.piece_size()) {
+  while piece.size < left and (piece.is_empty() or room.allows_longer_piece(piece.size, bytes)) {
     record = read_record(edit connection)
     bytes += record.size()
     piece.push(record)

@@ -1,4 +1,5 @@
 // The saved table with its tree of checksums, and the rules that every change to it has to follow.
+import error
 import server/rules
 import server/saved_state
 import server/store
@@ -6,6 +7,7 @@ import ./holds { Holds }
 import ./ranges { Position, Range }
 import ./records { Record }
 import ./rewrites { Rewrites }
+import ./room
 import ./summaries { Summary }
 
 part proofs/merges, proofs/state
@@ -13,6 +15,9 @@ part proofs/merges, proofs/state
 // Summaries are saved down to this depth, which has 65,536 ranges. A deeper range has few enough
 // records to add up when it's asked for. Data that's already saved has no deeper summaries.
 const saved_depth = 4
+
+// About what a row takes, apart from its key and value.
+const row_overhead = 64
 
 // The position comes first, so that a range's records are next to each other.
 pub type Place = (Position, Text)
@@ -305,8 +310,15 @@ pub fn growth_from(batch: [Record]) -> Int {
   saved = database.state()
   batch.sum(record => match saved.held_for(record) {
     some(held) => if record.is_newer_than(held) { record.size() - held.size() } else { 0 }
-    none => record.size()
+    none => record.size() + row_overhead
   })
+}
+
+pub fn row_count() -> Int { database.state().records.size() }
+
+// A full table takes no new key, but like the store, it lets a value grow by a few bytes.
+pub fn has_room_for(batch: [Record]) -> Bool {
+  room.table_room(row_count()) > 0 or growth_from(batch) <= row_overhead
 }
 
 // Merges the records in one change. Returns how many were kept, once they're on disk.
@@ -315,11 +327,22 @@ pub fn save(batch: [Record]) -> Size {
 
   bytes = rewrites.logged_size(batch)
   rewrites.make_way_for(bytes)
+  if not has_room_for(batch) {
+    fail error.new_with_cause(507, "memory is full, so nothing was saved", :no_memory)
+  }
+
   growth = if Holds.did_any_begin_full() { growth_from(batch) } else { 0 }
-  kept = database.change(rules.no_caller(), (state, _) => state.merge_all(batch))
+
+  // Past 76% of the memory, the store would refuse even the odd byte that a new checksum may add.
+  is_exempt = room.is_reserve_in_use() and growth_from(batch) <= 0
+  kept = database.change(rules.no_caller(), (state, tx) => {
+    if is_exempt { tx.allow_when_full() }
+    state.merge_all(batch)
+  })
+
   if kept > 0 {
     Rewrites.note_change(bytes)
-    Holds.note_change(growth)
+    Holds.note_change(batch, growth)
   }
 
   kept

@@ -111,7 +111,14 @@ fn write(batch: [Record]) -> Size {
   proved require records.have_right_hashes(batch)
   claim if succeeds { last state.save(batch) returned kept and result == kept }
 
-  room.make_for_write(records.size_of(batch))
+  bytes = records.size_of(batch)
+  room.make_for_write(bytes)
+
+  // The gaps that a view leaves would outlast it, so it can't wait until a write is refused.
+  if not room.do_views_allow(batch.size, bytes) and state.has_room_for(batch) {
+    room.clear(growth: 0)
+  }
+
   for _ in 0..room.max_retries {
     return state.save(batch) catch failure {
       may_retry = failure.cause is :no_memory and failure.had_no_effect()
