@@ -28,7 +28,9 @@ A replica with 128 MB or more still hands over all that it has confirmed when it
 
 A session keeps its view of the table in memory, which costs more as writes arrive. If there isn't enough for both the session and a client, the session gives way. It keeps its corrections, the call gives `peer_failed`, and the log of the replica that was short says why. The next repair goes on from there.
 
-With 128 MB or more, repairs bring in whatever newer records a replica would accept as plain writes. A view also keeps what the repair itself replaces, so a stale replica that's short of memory may need several. With no other traffic, each corrects something until it's done. In 256 MB, 2,600 stale rows of the largest size took six.
+No session, open or ended, makes a replica refuse an update that's no larger than the record it replaces. For that, a table stops growing at 72.5% of the memory, or 74.5% if its rows are large. A session's memory is freed when it ends, but some can only be reused for rows of the sizes that were replaced. So until a restart, a replica may have less room for large batches, or for rows of another size. It keeps its room for rows like those it has, within a twentieth.
+
+With 128 MB or more, repairs bring in whatever newer records a replica would accept as plain writes. A view also keeps what the repair itself replaces, so a stale replica that's short of memory may need several. With no other traffic, each corrects something until it's done. In 256 MB, 2,600 stale rows of the largest size took six. Twenty are enough to bring a full replica 2,000 same-size updates of up to 12,000 bytes. NOTES.md's open questions have an exception to that, and one to the room that's kept.
 
 A replica has room for one connection for each 34 MB of its memory. A SYNC takes one, and so does each call that it receives, even its own. So if five replicas may run rounds at once, give each 256 MB or more, or some calls may get `peer_failed`.
 
@@ -111,14 +113,14 @@ Two gaps apply to all of the rules below, and are only tested:
 | No record moves between tables whose names differ | A replica only serves a session if BEGIN gave its own table's name, or neither side has one. A REPAIR gives this replica's name, and only starts its session once the peer has accepted. | That the name is the one from `--table`, and that records only move in a session. That a scheduled round gives the name too has only been tried by hand. |
 | REPAIR only reports on another replica | It compares nothing until a check has passed: either this replica counted no BEGIN while it waited for the reply to its own, or the peer didn't know this replica's random key. | That each BEGIN is counted and the key is recognized, so that the check catches the replica itself, and no other. |
 | A round brings the replica and its `OK` peers into step | The rule that chooses which peers to call again leaves out none that needs it. That supposes that a call which succeeds gives each side the other's records for good, and that equal summaries mean equal records. A round makes at most twice as many calls as it has peers, and a call only counts as a success if its repair finished. | The rule as a whole, with up to five replicas whose rounds and writes overlap, and with three under faults. That includes that the second calls are made, that a peer is only listed as `OK` if all of its calls succeeded, that none gets a third, that rounds take turns, and a call that runs out of memory or meets a shutdown. |
-| No session's memory costs a client a read or a write | Once a shortage has been seen, each session that's noted as holding memory is asked to give way, unless the replica was noted as full when it began and the write adds data. No other is asked. | The rule as a whole: noting what a session holds, seeing the shortage in time, ending the session and trying the write again. |
+| No session's memory costs a client a read or a write | Once a shortage has been seen, each session that's noted as holding memory is asked to give way, unless the replica was noted as full when it began and the write adds data. No other is asked. | The rule as a whole: noting what a session holds, seeing the shortage in time, ending the session and trying the write again. That a full replica goes on taking updates, and that a session leaves a replica its room. |
 | STATUS never flatters | A peer's `age` only moves after a finished repair with that peer, which left none of this replica's records in an unresolved range. A repair of the whole table always counts. The age runs from before the latest such repair began, and is rounded up. | That a finished repair has delivered all that was confirmed in the ranges that it dealt with, that a range's repair moves the age whenever it may, that each failure is noted, and that the times come from the steady clock. |
 
-GET's answer, the schedule, the time that shutdown takes, the limits on sessions, on clients' calls and on silence, the memory that a repair needs, and that each of several repairs corrects something, are only tested. So is the rule that a full replica with 128 MB or more can refill its peer.
+GET's answer, the schedule, the time that shutdown takes, the limits on sessions, on clients' calls and on silence, the memory that a repair needs, and how much each of several repairs corrects, are only tested. So is the rule that a full replica with 128 MB or more can refill its peer.
 
 In src/wire.tests, a referee checks every line of real repairs, and both reports, against plain copies of the tables. Those repairs are of the whole table or of one range, have up to 1,000 keys, go down to the last digit, and have writes arrive on either side at each step.
 
 Two different ranges can have the same checksum by chance, about once in 2^64 comparisons. A hostile writer can arrange that in seconds, and the difference would then be missed.
 
 ## Where things are
-In src/, `records`, `ranges` and `summaries` are the values, and `state` is the saved table, whose log `rewrites` keeps from stalling a full replica. `sessions` has one side of a session, `corrections` saves what it receives, and `differences` chooses where to descend. `protocol` reads and words the lines, `talk` serves a connection, `repair` calls a peer, and `identity` lets it tell if that's itself. `room` has sessions give way to clients, going by the ledger in `holds`. `peers` is the list, `calls` runs one repair within the `session_limit` and notes it in `status`, `rounds` calls them all, and `schedule` does that unasked. src/proofs/ has what follows from their claims, and its lemmas. test/run.stet repairs two built replicas, at once and in slices, test/memory.stet does so with little memory, and test/full.stet and test/mixed.stet refill a peer from a replica that's full. test/unsaved.stet does so when the peer has rows of its own. test/writers.stet and test/crowding.stet write to a replica that has a session open, and test/stale.stet repairs one that has little memory left. The gate doesn't run slow/, where full.stet refills with 1 GB and with over a million short rows, and writers.stet runs a long repair amid updates. test/rounds.stet runs rounds among three built replicas, and test/callers.stet has many clients ask for them at once.
+In src/, `records`, `ranges` and `summaries` are the values, and `state` is the saved table, whose log `rewrites` keeps from stalling a full replica. `sessions` has one side of a session, `corrections` saves what it receives, and `differences` chooses where to descend. `protocol` reads and words the lines, `talk` serves a connection, `repair` calls a peer, and `identity` lets it tell if that's itself. `room` has sessions give way to clients, going by the ledger in `holds` and the estimate in `gaps`, and says when the table is full. `peers` is the list, `calls` runs one repair within the `session_limit` and notes it in `status`, `rounds` calls them all, and `schedule` does that unasked. src/proofs/ has what follows from their claims, and its lemmas. test/run.stet repairs two built replicas, at once and in slices, test/memory.stet does so with little memory, and test/full.stet and test/mixed.stet refill a peer from a replica that's full. test/unsaved.stet does so when the peer has rows of its own. test/writers.stet and test/crowding.stet write to a replica that has a session open, and test/stale.stet repairs one that has little memory left. test/filled.stet and test/catch_up.stet update and repair a full replica, test/histories.stet does so in a drawn order, and test/spare.stet counts the room that a session leaves. The gate doesn't run slow/, where full.stet refills with 1 GB and with over a million short rows, and writers.stet runs a long repair amid updates. test/rounds.stet runs rounds among three built replicas, and test/callers.stet has many clients ask for them at once.
