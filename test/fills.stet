@@ -13,8 +13,8 @@ pub fn Load.line(self, number: Int, version: Int, filler: Str) -> Text {
 }
 
 // Returns how many rows it confirmed.
-pub fn Load.fill(self, port: net.Port) -> Int {
-  rows = replicas.write_until_full(port, i => @line(i, 1, "v"), batch_size: 16)
+pub fn Load.fill(self, port: net.Port, batch_size: Int = 16) -> Int {
+  rows = replicas.write_until_full(port, i => @line(i, 1, "v"), batch_size)
   if rows < @min_rows { panic("it refused writes too soon") }
   rows
 }
