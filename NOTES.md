@@ -1,8 +1,7 @@
 # Notes
 
 ## Open questions
-- In a table of several sizes, which rows are "like those it has" in rule 15? Gaps are only reused for the sizes that were replaced. If sessions each replace rows of just one size, the others may lose more than a twentieth of their room until a restart. With five sizes, and nine tenths full, I measured two fifths. To prevent that, every session would have to stop at 2% of the memory.
-- Does rule 18 have to hold when a restart alone overfills the memory? The store can need a twelfth more to load a table than it had while running, as with 128 MB of values of 45 to 65 bytes. From 77% a repair corrects only a few dozen rows, and from 78% about half of all updates are refused, with or without a session. More memory cures it.
+- In a table of several sizes, which rows are "like those it has" in rule 15? Gaps are only reused for the sizes that were replaced. If sessions each replace rows of just one size, the others may lose more than a twentieth of their room until a restart. With five sizes and a long session for each, a replica that was four fifths full lost a quarter of its room, and one that was nine tenths full lost most. Updates and repairs go on. To prevent it, views would have to stay so small that large repairs took many times as many calls.
 
 ## Rules that must always hold
 1. The same records always give the same checksums, whatever order they arrived in.
@@ -53,7 +52,8 @@
 - A connection is closed if it's silent for 60 s. REPAIR gives up on a peer that's silent for 30 s, or that it can't reach in 10 s.
 - There's room for one connection for each 34 MB of memory, whether it's idle or not: 7 in 256 MB, and 31 in 1 GB.
 - The whole table has to fit in memory. Once 72.5% of that is in use, or 74.5% if its rows average 16,000 bytes or more, a write or a correction that adds data gets `ERR not_saved`, unless it only lengthens values by a few bytes. By then, values of 16,000 bytes or more take at least half of it. Below 160 MB, that holds only if no batch was over 8 MB.
-- The gaps that sessions have left raise that limit, up to 75%, until a restart. So a full replica may take a few more rows after a repair.
+- The gaps that sessions have left raise that limit, up to 75%, until a restart. So a full replica may take a few more rows after a repair, and so hold more than a new one with the same memory has room for.
+- If over 76% of the memory is in use once the table has loaded, the replica rewrites its log and loads it again before it listens.
 - To take in a client's full batch of the largest rows, a replica needs about 50 MB to spare.
 - A session saves no more once its view leaves too little memory, and still hands over its own records. The call then fails with `not_saved` if one of the caller's corrections was refused, and otherwise with `peer_failed`.
 - For each 128 MB of its memory, a full replica corrects at least 100 rows of up to 12,000 bytes in each repair. If all of its rows are stale, it needs up to about 50 repairs.

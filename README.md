@@ -28,9 +28,9 @@ A replica with 128 MB or more still hands over all that it has confirmed when it
 
 A session keeps its view of the table in memory, which costs more as writes arrive. If there isn't enough for both the session and a client, the session gives way. It keeps its corrections, the call gives `peer_failed`, and the log of the replica that was short says why. The next repair goes on from there.
 
-No session, open or ended, makes a replica refuse an update that's no larger than the record it replaces. For that, a table stops growing at 72.5% of the memory, or 74.5% if its rows are large. A session's memory is freed when it ends, but some can only be reused for rows of the sizes that were replaced. So until a restart, a replica may have less room for large batches, or for rows of another size. It keeps its room for rows like those it has, within a twentieth.
+No session, open or ended, makes a replica refuse an update that's no larger than the record it replaces. For that, a table stops growing at 72.5% of the memory, or 74.5% if its rows are large. A session's memory is freed when it ends, but some can only be reused for rows of the sizes that were replaced. So until a restart, a replica may have less room for large batches, or for rows of another size. It keeps its room for rows like those it has, within a twentieth. In a table of several sizes, that's only sure for the mix of sizes that sessions replaced.
 
-With 128 MB or more, repairs bring in whatever newer records a replica would accept as plain writes. A view also keeps what the repair itself replaces, so a stale replica that's short of memory may need several. With no other traffic, each corrects something until it's done. In 256 MB, 2,600 stale rows of the largest size took six. Twenty are enough to bring a full replica 2,000 same-size updates of up to 12,000 bytes. NOTES.md's open questions have an exception to that, and one to the room that's kept.
+With 128 MB or more, repairs bring in whatever newer records a replica would accept as plain writes. A view also keeps what the repair itself replaces, so a stale replica that's short of memory may need several. With no other traffic, each corrects something until it's done. In 256 MB, 2,600 stale rows of the largest size took six. Twenty are enough to bring a full replica 2,000 same-size updates of up to 12,000 bytes.
 
 A replica has room for one connection for each 34 MB of its memory. A SYNC takes one, and so does each call that it receives, even its own. So if five replicas may run rounds at once, give each 256 MB or more, or some calls may get `peer_failed`.
 
@@ -123,4 +123,4 @@ In src/wire.tests, a referee checks every line of real repairs, and both reports
 Two different ranges can have the same checksum by chance, about once in 2^64 comparisons. A hostile writer can arrange that in seconds, and the difference would then be missed.
 
 ## Where things are
-In src/, `records`, `ranges` and `summaries` are the values, and `state` is the saved table, whose log `rewrites` keeps from stalling a full replica. `sessions` has one side of a session, `corrections` saves what it receives, and `differences` chooses where to descend. `protocol` reads and words the lines, `talk` serves a connection, `repair` calls a peer, and `identity` lets it tell if that's itself. `room` has sessions give way to clients, going by the ledger in `holds` and the estimate in `gaps`, and says when the table is full. `peers` is the list, `calls` runs one repair within the `session_limit` and notes it in `status`, `rounds` calls them all, and `schedule` does that unasked. src/proofs/ has what follows from their claims, and its lemmas. test/run.stet repairs two built replicas, at once and in slices, test/memory.stet does so with little memory, and test/full.stet and test/mixed.stet refill a peer from a replica that's full. test/unsaved.stet does so when the peer has rows of its own. test/writers.stet and test/crowding.stet write to a replica that has a session open, and test/stale.stet repairs one that has little memory left. test/filled.stet and test/catch_up.stet update and repair a full replica, test/histories.stet does so in a drawn order, and test/spare.stet counts the room that a session leaves. The gate doesn't run slow/, where full.stet refills with 1 GB and with over a million short rows, and writers.stet runs a long repair amid updates. test/rounds.stet runs rounds among three built replicas, and test/callers.stet has many clients ask for them at once.
+In src/, `records`, `ranges` and `summaries` are the values, and `state` is the saved table, whose log `rewrites` keeps from stalling a full replica. `sessions` has one side of a session, `corrections` saves what it receives, and `differences` chooses where to descend. `protocol` reads and words the lines, `talk` serves a connection, `repair` calls a peer, and `identity` lets it tell if that's itself. `room` has sessions give way to clients, going by the ledger in `holds` and the estimate in `gaps`, and says when the table is full. `peers` is the list, `calls` runs one repair within the `session_limit` and notes it in `status`, `rounds` calls them all, and `schedule` does that unasked. src/proofs/ has what follows from their claims, and its lemmas. test/run.stet repairs two built replicas, at once and in slices, test/memory.stet does so with little memory, and test/full.stet and test/mixed.stet refill a peer from a replica that's full. test/unsaved.stet does so when the peer has rows of its own. test/writers.stet and test/crowding.stet write to a replica that has a session open, and test/stale.stet repairs one that has little memory left. test/filled.stet and test/catch_up.stet update and repair a full replica, test/restarted.stet does so after a restart, test/histories.stet in a drawn order, and test/spare.stet counts the room that a session leaves. The gate doesn't run slow/, where full.stet refills with 1 GB and with over a million short rows, and writers.stet runs a long repair amid updates. test/rounds.stet runs rounds among three built replicas, and test/callers.stet has many clients ask for them at once.

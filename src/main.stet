@@ -43,13 +43,18 @@ fn main() {
   }
 
   data: Path = options.data?.path() else "data"
-  with saved_state.Store = database.open_in(data),
-      ThisReplica = Identity(),
-      Status = CallHistory(),
-      Holds = Ledger(),
-      Rewrites = Backlog(),
-      RoundTurn = semaphore.Semaphore(1) {
-    database.upkeep().run(() => listen(options.listen, listed, table_name, pause))
+  for is_first_load in [true, false] {
+    with saved_state.Store = database.open_in(data),
+        ThisReplica = Identity(),
+        Status = CallHistory(),
+        Holds = Ledger(),
+        Rewrites = Backlog(),
+        RoundTurn = semaphore.Semaphore(1) {
+      if is_first_load and rewrites.close_if_overfull() { continue }
+
+      database.upkeep().run(() => listen(options.listen, listed, table_name, pause))
+      return
+    }
   }
 }
 

@@ -8,6 +8,7 @@ import runtime
 import serving
 import tasks
 import ./records { Record }
+import ./room
 import ./state { database }
 
 // After a rewrite, the store doesn't begin another until its log has grown by more than this.
@@ -57,6 +58,20 @@ fn is_last_chance(bytes: Int) -> Bool {
   in_use = runtime.read(:memory_long_lived) else return false
   (largest, margin) = (Rewrites.largest_with(bytes), limit / 64)
   largest > margin and in_use + 2 * bytes + 2 * largest + margin > serving.Split.shut.of(limit)
+}
+
+// Loading a log can take more memory than the table had, unless the log has just been rewritten.
+// Call this after loading. If it returns true, the store has to be opened again.
+pub fn close_if_overfull() -> Bool {
+  if not room.is_overfull() { return false }
+
+  database.erase_removed_data() catch e {
+    Log.line("can't rewrite the log: {e}")
+    return false
+  }
+
+  database.close()
+  true
 }
 
 // Runs in the background until it's canceled.

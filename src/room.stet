@@ -12,6 +12,7 @@ table Level  | per_mille: Int {
   free_views | 735  // Beyond this, views may only leave `gaps_per_mille`, to keep under the store's.
   full_large | 745  // A table of large rows stops, since its views leave few gaps.
   full_store | 750  // The store refuses to add data.
+  overfull   | 760  // A table leaves too little for views.
   last_view  | 770  // Views leave no more gaps, since at 780 the store refuses even updates.
 }
 
@@ -113,6 +114,8 @@ pub fn table_room(rows: Int) -> Int {
 }
 
 pub fn is_reserve_in_use() -> Bool { room_below(:full_table) <= 0 }
+
+pub fn is_overfull() -> Bool { room_below(:overfull) <= 0 }
 
 fn room_below(level: Level) -> Int {
   limit = runtime.read(:memory_limit) else return Int.max_value()
