@@ -9,7 +9,7 @@ import ./holds { HoldId, Holds }
 // How much of the memory may be in use, in thousandths.
 table Level  | per_mille: Int {
   full_table | 725  // The table stops growing, which leaves a reserve for views.
-  free_views | 735  // Beyond this, views may only leave `gaps_per_mille`, to keep under the store's.
+  free_views | 735  // Beyond this, views may only leave `gaps_per_mille` in gaps.
   full_large | 745  // A table of large rows stops, since its views leave few gaps.
   full_store | 750  // The store refuses to add data.
   overfull   | 760  // A table leaves too little for views.
@@ -101,9 +101,13 @@ fn view_room() -> Int {
   min(max(room_below(:free_views), gaps_room), room_below_last_view())
 }
 
-// The large rows that views keep don't count here, since they're gone once those give way.
+// Views that mostly keep large rows may go further, since that memory is back once they give way.
 fn room_below_last_view() -> Int {
-  room_below(:last_view).saturating_add(Holds.open_large_bytes())
+  if Holds.open_large_bytes() > Holds.open_gaps() {
+    Int.max_value()
+  } else {
+    room_below(:last_view)
+  }
 }
 
 // How many more bytes a table of that many rows may take. The gaps that views have left count as in
