@@ -51,12 +51,12 @@
 - A session is cut off after 30 minutes. A REPAIR, or one call of a round, counts as a session on both sides.
 - A connection is closed if it's silent for 60 s. REPAIR gives up on a peer that's silent for 30 s, or that it can't reach in 10 s.
 - There's room for one connection for each 34 MB of memory, whether it's idle or not: 7 in 256 MB, and 31 in 1 GB.
-- The whole table has to fit in memory. Once 72.5% of that is in use, or 74.5% if its rows average 16,000 bytes or more, a write or a correction that adds data gets `ERR not_saved`, unless it only lengthens values by a few bytes. By then, values of 16,000 bytes or more take at least half of it. Below 160 MB, that holds only if no batch was over 8 MB.
+- The whole table has to fit in memory. Once 72.5% of that is in use, or 74.5% if its rows take 16,000 bytes or more of it on average, a write or a correction that adds data gets `ERR not_saved`, unless it only lengthens values by a few bytes. By then, values of 16,000 bytes or more take at least half of it. Below 160 MB, that holds only if no batch was over 8 MB.
 - The gaps that sessions have left raise that limit, up to 75%, until a restart. So a full replica may take a few more rows after a repair, and so hold more than a new one with the same memory has room for.
 - If over 76% of the memory is in use once the table has loaded, the replica rewrites its log and loads it again before it listens.
 - To take in a client's full batch of the largest rows, a replica needs about 50 MB to spare.
 - A session saves no more once its view leaves too little memory, and still hands over its own records. The call then fails with `not_saved` if one of the caller's corrections was refused, and otherwise with `peer_failed`.
 - For each 128 MB of its memory, a full replica corrects at least 100 rows of up to 12,000 bytes in each repair. If all of its rows are stale, it needs up to about 50 repairs.
-- A session gives way once a write is refused for lack of memory, or would have too little to run in, or would take its view past its share. On a full replica, that's after a hundred or more updates for each 128 MB. It doesn't if it holds next to nothing, or if the replica was already full when it began and the write would add to that. A server's session gives way by closing its connection.
+- A session gives way once a write is refused for lack of memory, or would have too little to run in, or would take its view past its share. On a full replica of 128 MB, a few hundred updates are enough for that, or fewer if they're large. It doesn't if it holds next to nothing, or if the replica was already full when it began and the write would add to that. A server's session gives way by closing its connection.
 - For a second or two after a session, a write that finds the memory full may wait for the session's share to be freed.
 - A request that runs out of memory has its connection reset, with no reply. That includes a REPAIR. If one call of a round runs out, that peer is listed as `ERR peer_failed` and the round goes on. STATUS gives `last=peer_failed` for either.
