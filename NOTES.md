@@ -1,53 +1,41 @@
 # Notes
 
-## Open questions
-- In a table of several sizes, which rows are "like those it has" in rule 15? Gaps are only reused for the sizes that were replaced. If sessions each replace rows of just one size, the others may lose more than a twentieth of their room until a restart. With five sizes and a long session for each, a replica that was four fifths full lost a quarter of its room, and one that was nine tenths full lost most. Updates and repairs go on. To prevent it, views would have to stay so small that large repairs took many times as many calls.
-
 ## Rules that must always hold
 1. The same records always give the same checksums, whatever order they arrived in.
 2. A newer row or deletion is never replaced by an older one.
 3. No rows are sent from a range whose checksums matched.
 4. A session sees the table as it was when the session began, whatever is written meanwhile.
-5. After a finished repair, both copies have the newest of all that either had in its range when it began. That's the whole table, unless REPAIR named a range.
-6. A write or a correction that was confirmed is never lost.
-7. The report says what was really compared, sent and corrected.
-8. No session or repair moves a record between replicas whose table names differ.
-9. A replica with 128 MB or more can hand all that it has confirmed to an empty peer that has room, at the first try, whatever the mix of sizes and whichever side calls, and also after a restart with the same memory. If it can't save, one repair still gives a peer that has room all of its newer records in the range. Below 160 MB, these hold only if no batch was over 8 MB.
-10. REPAIR answers `OK` only after comparing with another replica.
-11. After a round, this replica and every peer listed as `OK` have the newest of all that any of them had when it began, whatever other rounds and writes go on.
-12. STATUS never flatters: all that this replica had confirmed `age` seconds ago has reached that peer, or something newer has.
-13. A range's repair sends and changes no record outside that range, on either side.
-14. A repair only answers `OK` if both sides saved all that they were due. Nothing unsaved is confirmed or counted as corrected.
-15. No session's memory makes a replica refuse a read or a write that it would otherwise serve, except that until a restart it may have less room for large batches, or for rows of another size. It keeps its room for rows like those it has, within a twentieth.
-16. With 128 MB or more, repairs bring in whatever newer records the replica would accept as plain writes, whichever side calls. With no other traffic, each corrects something until it's done.
-17. No session, open or ended, makes a replica refuse an update that adds no data.
-18. With 128 MB or more and no other traffic, twenty repairs are enough to bring a full replica 2,000 same-size updates, of up to 12,000 bytes each, whichever side calls.
+5. After a finished repair, both copies have the newest of all that either had in its range when it began. That's the whole table, unless REPAIR named a range. No repair sends or changes a record outside its range, on either side.
+6. A write or a correction that was confirmed is never lost, and nothing unsaved is confirmed.
+7. The report says what was really compared, sent and corrected. A record that wasn't saved doesn't count as corrected.
+8. A repair only answers `OK` if it compared with another replica, and both sides saved all that they were due.
+9. No session or repair moves a record between replicas whose table names differ.
+10. After a round, this replica and every peer listed as `OK` have the newest of all that any of them had when it began, whatever other rounds and writes go on.
+11. STATUS never flatters: all that this replica had confirmed `age` seconds ago has reached that peer, or something newer has.
+12. A replica with 128 MB or more can hand all that it has confirmed to an empty peer that has room, at the first try, whatever the mix of sizes and whichever side calls, and also after a restart with the same memory. If it can't save, one repair still gives a peer that has room all of its newer records in the range. Below 160 MB, these hold only if no batch was over 8 MB.
+13. No session, open or ended, makes a replica refuse a read, or an update that adds no data. Nor does its memory cost any other write that the replica would serve, except that until a restart there may be less room for large batches, or for rows of another size. The replica keeps its room for rows like those it has, within a twentieth. In a table of several sizes, that's only sure for the mix of sizes that sessions replaced.
+14. With 128 MB or more, repairs bring in whatever newer records the replica would accept as plain writes, whichever side calls. With no other traffic, each corrects something until it's done, and twenty are enough to bring a full replica 2,000 same-size updates of up to 12,000 bytes each.
 
 ## Other rules
-- A range is of the keys' hashes, so you can't repair just the keys from `a` to `f`.
-- A range's repair may leave `age` in STATUS as it was. If writes arrive between the slices, it may take a whole REPAIR to move it.
+- If writes arrive between the slices of a repair, it may take a whole REPAIR to move `age` in STATUS.
 - A range's repair only counts as `unresolved` what it met on the way down, so one of those may stand for many differing records.
 - Writers choose versions, however high. One that's far too high holds its key until a higher one is written, and a deletion at 2^63 - 1 holds it for good.
 - A deletion marker is never dropped.
-- There's no sign-in. Anyone who can reach the port may read, write and repair, and eight callers that keep sessions open hold off every repair.
-- Checksums needn't stand up to a hostile writer, who can make different rows match.
-- A peer is trusted to tell the truth about its records. One that holds some back gives a report of OK.
-- A data folder's hashes and summaries aren't checked at startup.
+- Eight callers that keep sessions open hold off every repair.
+- A repair with a peer that holds some of its records back still gives a report of OK.
 - A batch is limited to 256 records and not in bytes, so it can have 17 MB.
 - A write that arrives during a session reaches the other copy in the next repair.
 - Each swap is saved as it arrives, in pieces if memory is short. A repair that breaks off keeps its corrections, and the next one does the rest.
-- A SWAP gets its listing even if its records couldn't be saved, so only END's `OK` confirms them. Once the disk has failed, a session saves nothing more.
+- Once the disk has failed, a session saves nothing more, though each SWAP still gets its listing.
 - A swap with a record from outside its ranges saves nothing, unless memory was so short that it came in pieces. Then the earlier pieces stay saved. The server answers `ERR malformed`, and a REPAIR whose peer sent one fails with `ERR peer_failed`.
 - A build from before `--table` counts as unnamed, and doesn't know the word `wrong_table`. So a REPAIR between it and a named replica moves nothing, but gives `ERR peer_failed`, whichever calls.
-- A BEGIN inside a session gets `ERR in_session`, whichever table it names.
 - A replica that has no room for another connection can't take its own call, so its REPAIR gives `ERR peer_failed` and not `ERR own_peer`, and its round is `INCOMPLETE`.
-- Without `--every`, a repair runs only when someone asks for it.
 - A round calls a peer again if a later peer's first call succeeded, and this replica's table changed between the start of that peer's first call and the end of all the first calls. So a set that's in step gets one call each.
 - What a failed call had already brought in may only reach the other peers in the next round.
 - Rounds that are waiting run in the order that they were asked for, scheduled or not.
 - Once a replica is told to stop, a round starts no more calls. A peer that was still due one is listed as `ERR peer_failed`.
 - A SYNC or a REPAIR whose client has hung up still runs, and counts toward the limit on clients' calls until it ends.
-- `busy` in a round or in STATUS means that this replica had eight sessions running. A peer that's busy gives `peer_failed`, as it does to REPAIR.
+- `busy` in a round or in STATUS means that this replica had eight sessions running. A call to a peer that's busy gives `peer_failed`.
 - A session is cut off after 30 minutes. A REPAIR, or one call of a round, counts as a session on both sides.
 - A connection is closed if it's silent for 60 s. REPAIR gives up on a peer that's silent for 30 s, or that it can't reach in 10 s.
 - There's room for one connection for each 34 MB of memory, whether it's idle or not: 7 in 256 MB, and 31 in 1 GB.
