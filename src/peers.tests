@@ -1,45 +1,29 @@
 // Which peers a replica will repair with.
 import tasks
-import server/scenarios { checkpoint, connect_to, listen_at, main_host, run_command, write_bytes }
-import ./main as replica
-import ./samples { newest_lines, state_of, Write }
-import ./scenes { heard, load, send }
+import server/scenarios { checkpoint, connect_to, listen_at, run_command, write_bytes }
+import ./fruit { fruit_on, fruit_report, pear_sum, plum_sum }
 import ./ranges
+import ./samples { newest_lines, state_of, Write }
+import ./scenes { bare, begin_empty, heard, load, only_a, only_b, open_sessions, send }
+import ./scenes { with_replicas, Setup }
 
 with scenarios
 
-const pear_sum = "OK 1:e0d2051699a557f7"
-const plum_sum = "OK 1:b71b0372f85569e4"
-
 // `--table` and the name, or nothing if the name is empty.
-fn table_flags(name: Str) -> List<Text> {
-  if name == "" { [] } else { ["--table", name] }
+fn table_flag(name: Str) -> Text {
+  if name == "" { "" } else { "--table {name}" }
 }
 
-fn flags_of_a(name: Str) -> List<Text> {
-  flags: List<Text> = ["--listen", "127.0.0.1:8090", "--peer", "127.0.0.1:9000"]
-  flags + table_flags(name)
-}
-
-fn start_b(name: Str) {
-  flags = "--listen 127.0.0.1:9000 --peer 127.0.0.1:8090 --data b"
-  main_host().start_service("{flags} {table_flags(name).join(" ")}")
-  connect_to("b", 9000)
-}
-
-// The replica "a" has a pear and "b" has a plum, and each is the other's peer.
-fn with_named_pair(name_of_a: Str, name_of_b: Str, scene: fn()) {
-  scenarios.run(replica.main, autostart: false, () => {
-    scenarios.start(flags_of_a(name_of_a))
-    start_b(name_of_b)
-    expect send("a", "PUT pear 1 green") == "OK 1"
-    expect send("b", "PUT plum 1 ripe") == "OK 1"
-    scene()
-  })
+// A has a pear and B has a plum, and each is the other's peer.
+fn named_pair(name_of_a: Str, name_of_b: Str) -> List<Setup> {
+  [
+    fruit_on(:a, "{only_b} {table_flag(name_of_a)}"),
+    fruit_on(:b, "{only_a} {table_flag(name_of_b)}"),
+  ]
 }
 
 test "a repair with another table's replica is refused, and the log says why" {
-  with_named_pair("orders", each("users", "Orders", ""), () => {
+  with_replicas(named_pair("orders", each("users", "Orders", "")), () => {
     since = checkpoint()
     expect send(each("a", "b"), "REPAIR") == "ERR wrong_table"
     expect since.was_logged("can't finish a repair with the peer: it has another table")
@@ -65,9 +49,11 @@ test "records move just when the names are equal" (
   to_b: List<Write>,
   a_calls: Bool,
 ) {
-  scenarios.run(replica.main, autostart: false, () => {
-    scenarios.start(flags_of_a(similar_names[name_of_a]))
-    start_b(similar_names[name_of_b])
+  pair = [
+    bare(:a, "{only_b} {table_flag(similar_names[name_of_a])}"),
+    bare(:b, "{only_a} {table_flag(similar_names[name_of_b])}"),
+  ]
+  with_replicas(pair, () => {
     load("a", to_a.map(write => write.line()))
     load("b", to_b.map(write => write.line()))
 
@@ -81,43 +67,42 @@ test "records move just when the names are equal" (
   })
 }
 
-const fruit_report =
-  "OK compared=1 matched=0 unresolved=0 sent=1 received=1 corrected=1 peer_corrected=1"
-
 test "replicas with the same name, or with none, repair each other" {
   name = each("", "orders", "n".repeat(64), "-Az_09.")
-  with_named_pair(name, name, () => { expect send("a", "REPAIR") == fruit_report })
+  with_replicas(named_pair(name, name), () => { expect send("a", "REPAIR") == fruit_report })
 }
 
 test "a folder can be opened under another name, or none" {
   (before, after) = each(("", "orders"), ("users", "orders"), ("users", ""))
-  with_named_pair(before, after, () => {
-    scenarios.start(flags_of_a(after))
-    expect send("later", "REPAIR") == fruit_report
+  with_replicas([], () => {
+    first_run = fruit_on(:a, table_flag(before)).start_as_command()
+    first_run.signal(:term)
+    expect first_run.wait_for_exit(5s) == 0
+
+    bare(:a, "{only_b} {table_flag(after)}").start()
+    fruit_on(:b, table_flag(after)).start()
+    expect send("a", "REPAIR") == fruit_report
   })
 }
 
 test "a BEGIN with the wrong name starts no session, and the connection goes on" {
-  with_named_pair("orders", "orders", () => {
-    expect send("b", "BEGIN 0:0000000000000000") == "ERR wrong_table"
-    expect send("b", "BEGIN 0:0000000000000000 users") == "ERR wrong_table"
+  with_replicas(named_pair("orders", "orders"), () => {
+    expect send("b", begin_empty) == "ERR wrong_table"
+    expect send("b", "{begin_empty} users") == "ERR wrong_table"
     expect send("b", "END") == "ERR no_session"
     expect send("b", "SWAP 1 *\nPUT pear 1 green") == "ERR no_session"
 
-    expect send("b", "BEGIN 0:0000000000000000 orders") == plum_sum
-    expect send("b", "BEGIN 0:0000000000000000 users") == "ERR in_session"
+    expect send("b", "{begin_empty} orders") == plum_sum
+    expect send("b", "{begin_empty} users") == "ERR in_session"
     expect send("b", "END") == "OK compared=1 matched=0 unresolved=1 sent=0 received=0 corrected=0"
   })
 }
 
 test "the name is checked even while eight sessions are running" {
-  with_named_pair("orders", "users", () => {
-    for i in 0..8 {
-      expect send("peer-{i}", "BEGIN 0:0000000000000000 orders") == pear_sum
-    }
-
-    expect send("a", "BEGIN 0:0000000000000000 orders") == "ERR busy"
-    expect send("a", "BEGIN 0:0000000000000000 users") == "ERR wrong_table"
+  with_replicas(named_pair("orders", "users"), () => {
+    open_sessions(8, "{begin_empty} orders", reply: pear_sum)
+    expect send("a", "{begin_empty} orders") == "ERR busy"
+    expect send("a", "{begin_empty} users") == "ERR wrong_table"
     expect send("b", "REPAIR") == "ERR wrong_table"
   })
 }
@@ -125,29 +110,22 @@ test "the name is checked even while eight sessions are running" {
 const bad_names: List<Text> = ["a/b", "", "n".repeat(65), "a b", "é"]
 
 test "a bad name in a BEGIN is malformed" {
-  with_named_pair(each("orders", ""), "", () => {
-    expect send("a", "BEGIN 0:0000000000000000 {each(bad_names)}") == "ERR malformed"
+  with_replicas(named_pair(each("orders", ""), ""), () => {
+    expect send("a", "{begin_empty} {each(bad_names)}") == "ERR malformed"
   })
 }
 
 test "a bad --table is a usage error" {
-  scenarios.run(replica.main, autostart: false, () => {
+  with_replicas([], () => {
     result = run_command("--listen 127.0.0.1:8090 --table '{each(bad_names)}'")
     expect result.exit_code == 2 and result.stdout == ""
     expect result.stderr.contains("--table takes 1 to 64")
   })
 }
 
-fn with_own_peer(peer: Str, name: Str, scene: fn()) {
-  flags: List<Text> = ["--listen", "127.0.0.1:8090", "--peer", peer]
-  scenarios.run(replica.main, autostart: false, () => {
-    scenarios.start(flags + table_flags(name))
-    scene()
-  })
-}
-
 test "a replica that calls itself says so" {
-  with_own_peer(each("127.0.0.1:8090", "localhost:8090"), each("", "orders"), () => {
+  flags = "--peer {each("127.0.0.1:8090", "localhost:8090")} {table_flag(each("", "orders"))}"
+  with_replicas([bare(:a, flags)], () => {
     expect send("a", "PUT pear 1 green") == "OK 1"
     since = checkpoint()
     expect send("a", "REPAIR") == "ERR own_peer"
@@ -167,13 +145,13 @@ test "a repair succeeds just when its call ends at another replica" (
   late_write: Write?,
   other_sessions: SessionCount,
 ) {
-  name = if is_named { "orders" } else { "" }
-  scenarios.run(replica.main, autostart: false, () => {
-    scenarios.start(flags_of_a(name))
-    main_host().start_service("--listen 127.0.0.1:9001 --data b {table_flags(name).join(" ")}")
-    connect_to("b", 9001)
-    for side in ["a", "b"] { load(side, writes.map(write => write.line())) }
-
+  name = table_flag(if is_named { "orders" } else { "" })
+  rows = writes.map(write => write.line())
+  setups: List<Setup> = [
+    Setup { member: :a, flags: "{only_b} {name}", rows },
+    Setup { member: :c, flags: name, rows },
+  ]
+  with_replicas(setups, () => {
     listen_at("outside", 9000)
     connect_to("inside", if ends_at_itself { 8090 } else { 9001 })
     _ = write_bytes("a", "REPAIR\n", 1s)
@@ -190,14 +168,14 @@ const matched_report =
   "OK compared=1 matched=1 unresolved=0 sent=0 received=0 corrected=0 peer_corrected=0"
 
 test "a replica that calls itself several times at once says so each time" {
-  with_own_peer("127.0.0.1:8090", "", () => {
+  with_replicas([bare(:a, only_a)], () => {
     replies = simulate(only: [], () => tasks.map_index(3, i => send("operator-{i}", "REPAIR")))
     expect replies.all(reply => reply == "ERR own_peer")
   })
 }
 
 test "replicas with the same records can be asked at once" {
-  with_named_pair("", "", () => {
+  with_replicas(named_pair("", ""), () => {
     expect send("a", "REPAIR") == fruit_report
     sides = ["a", "b"]
     replies = simulate(only: [], () => tasks.map(sides, side => send(side, "REPAIR")))

@@ -3,33 +3,31 @@
 import runtime
 import tasks
 import server/scenarios { checkpoint, listen_at, write_bytes }
-import ./scenes { heard, send, with_left }
+import ./scenes { bare, begin_empty, heard, only_b, send, with_replicas }
 
 with scenarios
 
-const begin_empty = "BEGIN 0:0000000000000000"
-
 test "a call that gives way keeps its corrections, fails as the peer's would, and says why" {
-  with_left(() => {
+  with_replicas([bare(:a, only_b)], () => {
     listen_at("peer", 9000)
     (request, reply) =
       each(("REPAIR", "ERR peer_failed"), ("SYNC", "INCOMPLETE 1\n127.0.0.1:9000 ERR peer_failed"))
-    _ = write_bytes("left", "{request}\n", 1s)
+    _ = write_bytes("a", "{request}\n", 1s)
     _ = heard("peer")
     expect send("peer", "OK 1:0000000000000001\nOK 1\nPUT a 1 x") == "SWAP 0 *\nEND"
 
     since = checkpoint()
     runtime.simulate_memory_shortage(true)
     _ = send("writer", "PUT b 1 y")
-    expect heard("left") == reply
+    expect heard("a") == reply
     expect since.was_logged("short of memory, so the session gave way")
-    expect send("left", "GET a\nSTATUS")
+    expect send("a", "GET a\nSTATUS")
       == "OK 1\nPUT a 1 x\nOK 1\n127.0.0.1:9000 last=peer_failed age=never"
   })
 }
 
 test "when several writers are refused at once, just the sessions with stale views end" {
-  with_left(() => {
+  with_replicas([bare(:a, only_b)], () => {
     for name in ["stale-0", "stale-1"] { _ = send(name, begin_empty) }
     expect send("writer", "PUT a 1 x") == "OK 1"
     _ = send("fresh", begin_empty)

@@ -1,35 +1,32 @@
 // What rounds and STATUS promise about a whole set, while other rounds, writes and faults go on.
-import net
 import tasks
 import server/scenarios { becomes_true, connect_to, main_host, set_disk_fault, write_bytes }
+import ./fruit { fruit_on }
 import ./samples { newest_lines, Write }
-import ./scenes { load, send }
-import ./trio { ask, with_no_replicas, Member }
+import ./scenes { all_three, ask, bare, peer_flags, send, trio, with_replicas, Member, Setup }
 
 with scenarios
-
-const ports: List<net.Port> = [7001, 7002, 7003, 7004, 7005]
 
 data Replica { role: Role, writes: List<Write>, late_write: Write? }
 
 type Role = syncs | serves | down
 
-fn start_replica(number: Size, set_size: Size) {
-  flags = ports[..set_size].map(port => "--peer 127.0.0.1:{port}").join(" ")
-  main_host().start_service("--listen 127.0.0.1:{ports[number]} --data data-{number} {flags}")
+// It's a service, and has all of the set as its peers.
+fn one_of(set: [Member], member: Member, rows: [Text]) -> Setup {
+  Setup { member, flags: peer_flags(set), rows, runs_as: :service }
 }
 
 // Returns the name of a new connection to that replica.
 fn connect(user: Str, number: Size) -> Text {
-  connect_to("{user}-{number}", ports[number])
+  connect_to("{user}-{number}", Member.all[number].port)
   "{user}-{number}"
 }
 
 // The replica that ran a round, and the peers that its reply lists as OK.
 fn promised_by(runner: Size, reply: Str) -> List<Size> {
   var numbers: List<Size> = [runner]
-  for number, port in ports {
-    if reply.contains("\n127.0.0.1:{port} OK ") { numbers.push(number) }
+  for number, member in Member.all {
+    if reply.contains("\n{member.address} OK ") { numbers.push(number) }
   }
 
   numbers
@@ -50,13 +47,12 @@ fn expect_to_cover(number: Size, due: [Write], all_writes: [Write]) {
 test "each round's replicas have the newest of what they had, whatever else goes on" (
   set: [Replica; 5],
 ) {
-  with_no_replicas(() => {
+  with_replicas([], () => {
     var requests = List<(Size, Text, Text)>()
     for number, replica in set {
       if replica.role is :down { continue }
 
-      start_replica(number, set.size)
-      load(connect("loader", number), replica.writes.map(write => write.line()))
+      one_of(Member.all, Member.all[number], replica.writes.map(write => write.line())).start()
       if replica.role is :syncs { requests.push((number, connect("operator", number), "SYNC")) }
       if replica.late_write is some(write) {
         requests.push((number, connect("writer", number), write.line()))
@@ -80,12 +76,7 @@ test "each round's replicas have the newest of what they had, whatever else goes
 }
 
 test "whatever fails, the replicas that a round lists as OK keep each other's records" {
-  with_no_replicas(() => {
-    for number in 0..3 {
-      start_replica(number, 3)
-      load(connect("loader", number), ["PUT k{number} 1 v"])
-    }
-
+  with_replicas(trio.map(member => one_of(trio, member, ["PUT k{Int(member)} 1 v"])), () => {
     operator = connect("operator", 0)
     promised = promised_by(0, simulate(() => send(operator, "SYNC")))
 
@@ -100,10 +91,7 @@ test "whatever fails, the replicas that a round lists as OK keep each other's re
 }
 
 test "a round passes on a peer's records while a writer's copies are still on their way to disk" {
-  with_no_replicas(() => {
-    _ = Member.a.start()
-    _ = Member.b.start()
-    _ = Member.c.start_with_fruit()
+  with_replicas([bare(:a, all_three), bare(:b, all_three), fruit_on(:c)], () => {
     set_disk_fault(:slow(2s))
     expect write_bytes(connect("writer", 0), "BATCH 2\nDEL pear 2\nPUT fig 1 dry\n", 10ms).bytes()
       == ""
@@ -114,9 +102,7 @@ test "a round passes on a peer's records while a writer's copies are still on th
 }
 
 test "STATUS doesn't vouch for a record that a peer has yet to save for another writer" {
-  with_no_replicas(() => {
-    _ = Member.a.start_with_fruit()
-    _ = Member.b.start()
+  with_replicas([fruit_on(:a), bare(:b, all_three)], () => {
     set_disk_fault(:slow(2s))
     expect write_bytes(connect("writer", 1), "PUT pear 1 green\n", 10ms).bytes() == ""
     _ = write_bytes(connect("operator", 0), "SYNC\n", 10ms)

@@ -1,10 +1,10 @@
-import server/scenarios { connect_to, listen_at, move_clock, set_disk_fault, wait, write_bytes }
-import ./scenes { heard, send }
-import ./trio { ask, stop, with_no_replicas, Member }
+import server/scenarios { listen_at, move_clock, set_disk_fault, wait, write_bytes }
+import ./fruit { fruit_on }
+import ./scenes { all_three, ask, bare, begin_empty, empty_sum, heard, only_b, open_sessions, send }
+import ./scenes { stop, with_replicas }
 
 with scenarios
 
-const only_b = "--peer 127.0.0.1:7002"
 const empty_report = "OK compared=1 matched=1 unresolved=0 sent=0 received=0 corrected=0"
 
 test "an age is rounded up to whole seconds" {
@@ -27,14 +27,15 @@ test "a success that left records out is the last call, and keeps the age as it 
 }
 
 test "STATUS has each peer's last word and the age of its last success, until a restart" {
-  with_no_replicas(() => {
-    (a, b, _) = (Member.a.start_with_fruit(), Member.b.start_with_fruit(), Member.c.start())
+  with_replicas([], () => {
+    (a, b) = (fruit_on(:a).start_as_command(), fruit_on(:b).start_as_command())
+    bare(:c, all_three).start()
     untried = "OK 3 / A last=none age=never / B last=none age=never / C last=none age=never"
-    expect ask("a", "REPAIR\nREPAIR localhost:7002") == "ERR which_peer / ERR no_peer"
+    expect ask("a", "REPAIR\nREPAIR localhost:9000") == "ERR which_peer / ERR no_peer"
     expect ask("a", "STATUS") == untried
 
-    expect ask("a", "REPAIR 127.0.0.1:7001") == "ERR own_peer"
-    expect ask("a", "REPAIR 127.0.0.1:7002").starts_with("OK ")
+    expect ask("a", "REPAIR 127.0.0.1:8090") == "ERR own_peer"
+    expect ask("a", "REPAIR 127.0.0.1:9000").starts_with("OK ")
     expect ask("a", "STATUS")
       == "OK 3 / A last=own_peer age=never / B last=ok age=1 / C last=none age=never"
     expect ask("b", "STATUS") == untried  // It took a call, and made none.
@@ -42,40 +43,35 @@ test "STATUS has each peer's last word and the age of its last success, until a 
     stop(b)
     wait(3s)
     move_clock(each(0s, -1h, 1h))
-    expect ask("a", "REPAIR 127.0.0.1:7002") == "ERR peer_failed"
+    expect ask("a", "REPAIR 127.0.0.1:9000") == "ERR peer_failed"
     expect ask("a", "STATUS")
       == "OK 3 / A last=own_peer age=never / B last=peer_failed age=4 / C last=none age=never"
 
     stop(a)
-    _ = Member.a.start()
+    bare(:a, all_three).start()
     expect ask("a", "STATUS") == untried
   })
 }
 
 test "STATUS works with no peers, and not inside a session" {
-  with_no_replicas(() => {
-    _ = Member.a.start("")
+  with_replicas([bare(:a)], () => {
     expect ask("a", "STATUS") == "OK 0"
-    _ = send("a", "BEGIN 0:0000000000000000")
+    _ = send("a", begin_empty)
     expect ask("a", "STATUS") == "ERR in_session"
   })
 }
 
 // Has A call B, whose end of that call the test plays on the connection `peer`.
 fn start_call(operator: Str, peer: Str) {
-  listen_at(peer, 7002)
-  connect_to(operator, 7001)
+  listen_at(peer, 9000)
   _ = write_bytes(operator, "REPAIR\n", 10ms)
-  expect heard(peer) == "BEGIN 0:0000000000000000"
+  expect heard(peer) == begin_empty
 }
 
-fn finish_call(peer: Str) {
-  _ = write_bytes(peer, "OK 0:0000000000000000\n{empty_report}\n", 1s)
-}
+fn finish_call(peer: Str) { _ = write_bytes(peer, "{empty_sum}\n{empty_report}\n", 1s) }
 
 test "an age counts from the start of a call, and the latest start stands when calls overlap" {
-  with_no_replicas(() => {
-    _ = Member.a.start(only_b)
+  with_replicas([bare(:a, only_b)], () => {
     start_call("first", "first peer")
     wait(10s)
     start_call("second", "second peer")
@@ -96,26 +92,18 @@ test "an age counts from the start of a call, and the latest start stands when c
 }
 
 test "a call that finds eight sessions running is the last one too" {
-  with_no_replicas(() => {
-    _ = Member.a.start(only_b)
-    for i in 0..8 {
-      connect_to("caller-{i}", 7001)
-      _ = send("caller-{i}", "BEGIN 0:0000000000000000")
-    }
-
+  with_replicas([bare(:a, only_b)], () => {
+    open_sessions(8)
     expect ask("a", "REPAIR\nSTATUS") == "ERR busy / OK 1 / B last=busy age=never"
   })
 }
 
 test "a call whose corrections aren't saved is no success, and still closes REPAIR's connection" {
-  with_no_replicas(() => {
-    _ = Member.a.start(only_b)
-    _ = Member.b.start_with_fruit()
+  with_replicas([bare(:a, only_b), fruit_on(:b)], () => {
     set_disk_fault(:full)
-    reply = write_bytes("a", "REPAIR 127.0.0.1:7002\nSTATUS\n", 10s)
+    reply = write_bytes("a", "REPAIR 127.0.0.1:9000\nSTATUS\n", 10s)
     expect reply.bytes() == "ERR not_saved\n" and reply.is_closed()
 
-    connect_to("later", 7001)
     expect ask("later", "STATUS") == "OK 1 / B last=not_saved age=never"
   })
 }

@@ -2,11 +2,9 @@
 import tasks
 import server/scenarios { close, wait, write_bytes }
 import ./samples { parts_of, range, state_of }
-import ./scenes { send, with_server }
+import ./scenes { begin_empty, empty_sum, open_sessions, send, with_server }
 
 with scenarios
-
-const begin_empty = "BEGIN 0:0000000000000000"
 
 test "a session's view stays as it began while writes arrive" {
   with_server(() => {
@@ -24,7 +22,7 @@ test "a session's view stays as it began while writes arrive" {
 test "a request at the wrong time is refused, and the connection goes on" {
   with_server(() => {
     expect send("peer", "END") == "ERR no_session"
-    expect send("peer", begin_empty) == "OK 0:0000000000000000"
+    expect send("peer", begin_empty) == empty_sum
     expect send("peer", begin_empty) == "ERR in_session"
     expect send("peer", "GET a") == "ERR in_session"
     expect send("peer", "SPLIT * {parts_of([], "*")}") == "ERR not_open"
@@ -95,16 +93,13 @@ test "when two peers and a writer act at once, the newest record stays and is co
 
 test "a ninth session has to wait until one ends or hangs up" {
   with_server(() => {
-    for i in 0..8 {
-      expect send("peer-{i}", begin_empty) == "OK 0:0000000000000000"
-    }
-
+    open_sessions(8)
     expect send("late", begin_empty) == "ERR busy"
     expect send("late", "GET a") == "OK 0"
 
-    if each(true, false) { close("peer-0") } else { _ = send("peer-0", "END") }
+    if each(true, false) { close("caller-0") } else { _ = send("caller-0", "END") }
     wait(1s)
-    expect send("late", begin_empty) == "OK 0:0000000000000000"
+    expect send("late", begin_empty) == empty_sum
   })
 }
 
@@ -132,7 +127,7 @@ test "a swap may take minutes to arrive" {
 
 test "a connection is closed after a minute of silence, in a session or not" {
   with_server(() => {
-    expect send("peer", each(begin_empty, "SUM *")) == "OK 0:0000000000000000"
+    expect send("peer", each(begin_empty, "SUM *")) == empty_sum
     expect not write_bytes("peer", "", 58s).is_closed()
     expect write_bytes("peer", "", 3s).is_closed()
   })

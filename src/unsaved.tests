@@ -4,24 +4,20 @@ import server/listener
 import server/scenarios { host, TestHost }
 import ./plain { PlainTable }
 import ./samples { numbered_rows, Write }
-import ./trio { with_no_replicas }
+import ./scenes { with_replicas, Setup }
 
 with scenarios
 
 table Machine | peer: Str {
-  sick        | "well:7000"
-  well        | "sick:7000"
+  sick        | "well:8090"
+  well        | "sick:8090"
 }
 
-fn with_pair(scene: fn()) {
-  with_no_replicas(() => {
-    for machine in Machine.all {
-      machine.host().start_service("--listen 0.0.0.0:7000 --peer {machine.peer}")
-    }
-
-    scene()
-  })
-}
+const pair = Machine.all.map(machine => Setup {
+  member: :a,
+  flags: "--peer {machine.peer}",
+  runs_as: :service_on(machine.name),
+})
 
 fn Machine.host(self) -> TestHost { host(@name) }
 
@@ -31,7 +27,7 @@ fn Machine.ask(self, request: Str, lines: Size = 1) -> Text {
 }
 
 fn exchange(request: Str, lines: Size) -> Text {
-  socket = net.connect("127.0.0.1", 7000)
+  socket = net.connect("127.0.0.1", 8090)
   var connection = listener.wrap_outgoing(socket.id(), 5m)
   connection.send("{request}\n")
   for _ in 1..lines { connection.skip_line() }
@@ -46,7 +42,7 @@ fn Machine.load(self, lines: [Text]) {
 
 test "a replica whose disk is full hands over all of its rows in one repair" {
   set_time_limit(120s)
-  with_pair(() => {
+  with_replicas(pair, () => {
     Machine.sick.load(List.filled_by(10_000, i => "PUT k{i} 1 {"v".repeat(100)}"))
     Machine.well.load(List.filled_by(200, i => "PUT new{i} 1 {"n".repeat(100)}"))
     Machine.sick.host().set_disk_fault(:full)
@@ -81,7 +77,7 @@ test "the peer gets all that's newer in the range, and the call only succeeds if
   is_whole: Bool,
 ) {
   set_time_limit(120s)
-  with_pair(() => {
+  with_replicas(pair, () => {
     Machine.sick.load(on_sick.lines())
     Machine.well.load(on_well.lines())
     Machine.sick.host().set_disk_fault(if trouble is :full { :full } else { :error })

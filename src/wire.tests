@@ -1,19 +1,19 @@
 // Repairs between two real replicas, in which the test carries the lines from one to the other. A
 // referee checks each line, and the reports.
 import random
-import server/scenarios { connect_to, listen_at, main_host, write_bytes }
+import server/scenarios { connect_to, listen_at, write_bytes }
 import ./plain { PlainRow, PlainTable }
 import ./ranges { Depth }
 import ./referee { Referee }
 import ./samples { numbered_rows, twin_keys }
-import ./scenes { heard, load, send, with_left }
+import ./scenes { heard, load, only_b, send, with_replicas, Setup }
 
 with scenarios
 
 // Writes that reach one side while the caller's requests of this round are on their way.
 data LateWrites { round: Int, side: Text, lines: List<Text> }
 
-// Has a replica with the `left` lines repair one with the `right` lines.
+// Has A, with the `left` lines, repair C, with the `right` lines. The test listens at B's port.
 fn watch_repair(
   left: [Text],
   right: [Text],
@@ -22,12 +22,11 @@ fn watch_repair(
 ) -> Referee {
   var referee = Referee(caller: left, server: right, wanted: range else "*")
   request: Text = if range is some(word) { "REPAIR 127.0.0.1:9000 {word}" } else { "REPAIR" }
-  with_left(() => {
-    main_host().start_service("--listen 127.0.0.1:9001 --data right")
-    connect_to("right", 9001)
-    load("left", left)
-    load("right", right)
-
+  setups: List<Setup> = [
+    Setup { member: :a, flags: only_b, rows: left },
+    Setup { member: :c, rows: right },
+  ]
+  with_replicas(setups, () => {
     listen_at("caller", 9000)
     connect_to("server", 9001)
     _ = write_bytes("operator", "{request}\n", 1s)
@@ -35,7 +34,7 @@ fn watch_repair(
     while not referee.has_ended {
       if late is some(writes) and writes.round == referee.rounds {
         load(writes.side, writes.lines)
-        edit written = if writes.side == "left" { referee.caller } else { referee.server }
+        edit written = if writes.side == "a" { referee.caller } else { referee.server }
         written.write(writes.lines)
       }
 
@@ -50,13 +49,13 @@ fn watch_repair(
     // Each has the newest of all that either had in the range at the start, and of its own writes.
     views = PlainTable(referee.caller.view.lines() + referee.server.view.lines())
     began_with = views.within([referee.wanted]).lines()
-    for (side, loaded) in [("left", left), ("right", right)] {
+    for (side, loaded) in [("a", left), ("c", right)] {
       own: [Text] = if late is some(writes) and writes.side == side { writes.lines } else { [] }
       expect_to_hold(side, PlainTable(began_with + loaded + own))
     }
 
     // STATUS only gives an age if the peer had, or now has, all that the caller began with.
-    status = send("left", "STATUS")
+    status = send("a", "STATUS")
     expect status.starts_with("OK 1\n127.0.0.1:9000 last=ok ")
     if referee.open.is_empty() { expect not status.ends_with("age=never") }
     if not status.ends_with("age=never") {
@@ -129,7 +128,7 @@ test "each side keeps to its view, at whichever point a write arrives" {
     "DEL {second} 3",
     "PUT new 1 late",
   ]
-  late = LateWrites { round: each(0..20), side: each("left", "right"), lines }
+  late = LateWrites { round: each(0..20), side: each("a", "c"), lines }
   referee = watch_repair(left, right, late)
   expect referee.rounds == 20
 }
@@ -211,7 +210,7 @@ test "a range's repair keeps to its views and its range, at whichever point a wr
   left = numbered_rows(20, 1) + ["PUT {first} 1 stale", "PUT {second} 2 left"]
   right = numbered_rows(20, 2) + ["PUT {first} 2 right", "PUT {second} 1 stale"]
   lines: List<Text> = ["PUT k1 3 late", "PUT {first} 3 late", "DEL {second} 3"]
-  late = LateWrites { round: each(0..18), side: each("left", "right"), lines }
+  late = LateWrites { round: each(0..18), side: each("a", "c"), lines }
   referee = watch_repair(left, right, late, range_around(first, 15))
   expect referee.rounds == 18
 }
