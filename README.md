@@ -123,4 +123,4 @@ In src/wire.tests, a referee checks every line of real repairs, and both reports
 Two different ranges can have the same checksum by chance, about once in 2^64 comparisons. A hostile writer can arrange that in seconds, and the difference would then be missed.
 
 ## Where things are
-In src/, `records`, `ranges` and `summaries` are the values, and `state` is the saved table, whose log `rewrites` keeps from stalling a full replica. `sessions` has one side of a session, `corrections` saves what it receives, and `differences` chooses where to descend. `protocol` reads and words the lines, `talk` serves a connection, `repair` calls a peer, and `identity` lets it tell if that's itself. `room` has sessions give way to clients, going by the ledger in `holds` and the estimate in `gaps`, and says when the table is full. `peers` is the list, `calls` runs one repair within the `session_limit` and notes it in `status`, `rounds` calls them all, and `schedule` does that unasked. src/proofs/ has what follows from their claims, and its lemmas. test/run.stet repairs two built replicas, at once and in slices, test/memory.stet does so with little memory, and test/full.stet and test/mixed.stet refill a peer from a replica that's full. test/unsaved.stet does so when the peer has rows of its own. test/writers.stet and test/crowding.stet write to a replica that has a session open, and test/stale.stet repairs one that has little memory left. test/filled.stet and test/catch_up.stet update and repair a full replica, test/restarted.stet does so after a restart, test/histories.stet in a drawn order, and test/spare.stet counts the room that a session leaves. The gate doesn't run slow/, where full.stet refills with 1 GB and with over a million short rows, and writers.stet runs a long repair amid updates. test/rounds.stet runs rounds among three built replicas, and test/callers.stet has many clients ask for them at once.
+In src/, `records`, `ranges` and `summaries` are the values, and `state` is the saved table, whose log `rewrites` keeps from stalling a full replica. `sessions` has one side of a session, `corrections` saves what it receives, and `differences` chooses where to descend. `protocol` reads and words the lines, `talk` serves a connection, `repair` calls a peer, and `identity` lets it tell if that's itself. `room` has sessions give way to clients, going by the ledger in `holds` and the estimate in `gaps`, and says when the table is full. `peers` is the list, `calls` runs one repair within the `session_limit` and notes it in `status`, `rounds` calls them all, and `schedule` does that unasked. src/proofs/ has what follows from their claims, and its lemmas. Each script in test/ is named for what it checks on the built program. The gate doesn't run those in slow/.

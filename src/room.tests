@@ -1,5 +1,5 @@
 // Sessions that give way. A scene has no memory limit, so the shortage here is simulated, and
-// outlasts them. test/writers.stet and test/crowding.stet show that the client is then served.
+// outlasts them. The scripts test/sessions_give_way_* show that the client is then served.
 import runtime
 import tasks
 import server/scenarios { checkpoint, listen_at, write_bytes }

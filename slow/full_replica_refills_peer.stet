@@ -1,5 +1,5 @@
-// What test/full.stet does, with the loads that are too slow for the gate. Run it in an empty
-// folder, with the built program's path in PROGRAM and a free port in PORT.
+// What its namesake in test/ does, with the loads that are too slow for the gate. Run it in an
+// empty folder, with the built program's path in PROGRAM and a free port in PORT.
 import settings
 import /test/refills { Load }
 

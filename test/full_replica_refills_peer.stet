@@ -1,5 +1,5 @@
 // A replica that's full has to be able to refill an empty peer, whatever the size of its rows.
-// slow/full.stet has more loads. A free port is in PORT.
+// Its namesake in slow/ has more loads. A free port is in PORT.
 import settings
 import ./refills { Load }
 
