@@ -1,37 +1,22 @@
 // A replica whose memory is full has to hand over all of its rows in one repair, though the peer
-// has rows that it can't take. A free port is in PORT.
-import net
-import settings
-import ./replicas { ask }
+// has rows that it can't take.
+import ./support/loads { Load }
+import ./support/pairs { Call, Pair }
 
-data Load { memory: Setting, value_size: Int, batch_size: Int, peer_rows: Int }
+// These rows take half of the memory.
+const load = Load { memory: "256M", value_size: 16_000, rows: 8_389, max_batch: 64 }
+const peer_rows = 200
 
 fn main() {
-  port = settings.port("PORT") else panic("PORT isn't set")
-  loads: List<Load> = [Load { memory: "256M", value_size: 16_000, batch_size: 64, peer_rows: 200 }]
-  for load in loads {
-    for caller in [port, port + 1] { check_handover(port, load, caller) }
-  }
+  check_handover(:own_repair, "ERR not_saved")
+  check_handover(:peer_repair, "ERR peer_failed")
 }
 
-// The peer uses the port after `holder`.
-fn check_handover(holder: net.Port, load: Load, caller: net.Port) {
-  peer = holder + 1
-  holder_server = replicas.start(holder, peer_port: peer, memory: load.memory)
-  peer_server = replicas.start(peer, peer_port: holder, memory: "4G")
-  value = "v".repeat(load.value_size)
-  rows = replicas.write_until_full(holder, i => "PUT k{i} 1 {value}", load.batch_size)
-  replicas.write(peer, load.peer_rows, i => "PUT new{i} 1 {value}")
+fn check_handover(call: Call, expected: Str) {
+  pair = Pair(load.memory)
+  rows = load.fill(pair.replica)
+  pair.peer.write(peer_rows, i => "PUT new{i} 1 {load.value()}")
 
-  reply = ask(caller, "REPAIR\n")
-  if reply != if caller == holder { "ERR not_saved" } else { "ERR peer_failed" } {
-    panic("the call didn't fail as it should")
-  }
-
-  if not ask(peer, "SUM *\n").starts_with("OK {rows + load.peer_rows}:") {
-    panic("the peer lacks some rows")
-  }
-
-  replicas.discard(holder_server, holder)
-  replicas.discard(peer_server, peer)
+  if pair.call(call) != expected { panic("the call didn't fail as it should") }
+  if not pair.peer.sum().starts_with("OK {rows + peer_rows}:") { panic("the peer lacks some rows") }
 }
