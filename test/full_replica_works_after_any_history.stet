@@ -1,18 +1,16 @@
 // Whatever has happened to a full replica, and whatever the size of its rows, it takes each update
-// that adds no data, and a repair brings it 100 of those or more. A free port is in PORT, and the
-// peer uses the next.
-import exec
-import net
+// that adds no data, and a repair brings it 100 of those or more.
 import random
-import settings
-import ./replicas { ask, Client }
+import ./support/pairs { Call, Pair }
+import ./support/replicas { Replica }
+import ./support/updates
 
 // The sizes of a table's values are drawn from these.
-table Mix | least: Int | most: Int {
-  short   | 200        | 200
-  medium  | 500        | 500
-  long    | 11_000     | 11_000
-  varied  | 0          | 12_000
+table Mix | least: Int | most: Int | batch_size: Int {
+  short   | 200        | 200       | 256
+  medium  | 500        | 500       | 256
+  long    | 11_000     | 11_000    | 18
+  varied  | 0          | 12_000    | 16
 }
 
 type Event =
@@ -24,28 +22,18 @@ type Event =
   | restart
 
 // `sizes` has each key's size of value, or none if it's deleted.
-unique type History {
-  port: net.Port,
-  mix: Mix,
-  rng: random.Rng,
-  sizes: List<Int?> = [],
-  version: Int = 1,
-}
+unique type History { mix: Mix, rng: random.Rng, sizes: List<Int?> = [], version: Int = 1 }
 
 fn main() {
-  port = settings.port("PORT") else panic("PORT isn't set")
   for mix in Mix.all {
-    var history = History { port, mix, rng: random.new(Int(mix)) }
+    var history = History { mix, rng: random.new(Int(mix)) }
     history.run()
   }
 }
 
-fn History.start(self) -> exec.Child { replicas.start(@port, peer_port: @port + 1, memory: "128M") }
-
 fn History.run(edit self) {
-  var server = @start()
-  peer_server = replicas.start(@port + 1, peer_port: @port, memory: "4G")
-  @fill()
+  var pair = Pair("128M")
+  @fill(pair.replica)
 
   var events = Event.all[..] + Event.all
   @rng.shuffle(edit events)
@@ -53,47 +41,34 @@ fn History.run(edit self) {
     Console.print("{@mix.name}: {event.name}")
     match event {
       :repair => {
-        @update_peer(1_000)
-        _ = ask(@draw_side(), "REPAIR\n")
+        @update_peer(pair, 1_000)
+        _ = pair.call(@draw_call())
       }
       :catch_up => {
-        @update_peer(1_000)
-        replicas.repair_until_done(@port, caller: @draw_side(), max_repairs: 10)
+        @update_peer(pair, 1_000)
+        pair.catch_up(@draw_call(), max_calls: 10)
       }
-      :silent_caller => replicas.during_session(@port, () => @update(700))
-      :several_callers => replicas.during_session(@port, () => {
-        @update(50)
-        replicas.during_session(@port, () => @update(600))
+      :silent_caller => pair.replica.during_session(() => @update(pair.replica, 700))
+      :several_callers => pair.replica.during_session(() => {
+        @update(pair.replica, 50)
+        pair.replica.during_session(() => @update(pair.replica, 600))
       })
-      :more_rows => @fill()
-      :restart => {
-        replicas.stop(server)
-        server = @start()
-      }
+      :more_rows => @fill(pair.replica)
+      :restart => pair.replica.restart()
     }
 
-    @update(150)
+    @update(pair.replica, 150)
   }
 
   // It can still hand over all that it has confirmed.
-  replicas.discard(peer_server, @port + 1)
-  empty_server = replicas.start(@port + 1, peer_port: @port, memory: "4G")
-  replicas.repair(
-    @mix.name,
-    @port,
-    "sent={@sizes.size} received=0 corrected=0 peer_corrected={@sizes.size}",
-  )
-  replicas.discard(empty_server, @port + 1)
-  replicas.discard(server, @port)
+  pair.peer.restart_empty()
+  rows = @sizes.size
+  pair.replica.check_repair(@mix.name, "sent={rows} received=0 corrected=0 peer_corrected={rows}")
 }
 
-fn History.fill(edit self) {
+fn History.fill(edit self, replica: Replica) {
   (first, mix) = (@sizes.size, @mix)
-  added = replicas.write_until_full(
-    @port,
-    i => @line(first + i, mix.size_of(first + i)),
-    min(256, 200_000 / mix.most),
-  )
+  added = replica.write_until_full(i => @line(first + i, mix.size_of(first + i)), mix.batch_size)
   for i in first..first + added { @sizes.push(mix.size_of(i)) }
 }
 
@@ -108,24 +83,24 @@ fn History.line(self, number: Int, size: Int?) -> Text {
 }
 
 // Most keep their row's size, and a few shrink or delete it. They come singly and in batches.
-fn History.update(edit self, count: Int) {
-  var client = Client(@port), left = count
+fn History.update(edit self, replica: Replica, count: Int) {
+  var client = replica.connect(), left = count
   while left > 0 {
     lines =
       List.filled_by(if @rng.chance(0.05) { 16 } else { 1 }, _ => @draw_update(may_shrink: true))
-    client.check("BATCH {lines.size}\n{lines.join("\n")}", "OK {lines.size}")
+    updates.send(edit client, lines)
     left -= lines.size
   }
 }
 
 // Brings the two into step, and then gives the peer newer rows of the same sizes.
-fn History.update_peer(edit self, count: Int) {
-  if not any _ in 0..20 { ask(@port + 1, "REPAIR\n").starts_with("OK ") } {
+fn History.update_peer(edit self, pair: Pair, count: Int) {
+  if not any _ in 0..20 { pair.call(:peer_repair).starts_with("OK ") } {
     panic("it took too many repairs")
   }
 
   lines = List.filled_by(count, _ => @draw_update(may_shrink: false))
-  replicas.write(@port + 1, count, i => copy lines[i])
+  pair.peer.write(count, i => copy lines[i])
 }
 
 fn History.draw_update(edit self, may_shrink: Bool) -> Text {
@@ -138,6 +113,6 @@ fn History.draw_update(edit self, may_shrink: Bool) -> Text {
   @line(number, @sizes[number])
 }
 
-fn History.draw_side(edit self) -> net.Port {
-  if @rng.chance(0.5) { @port } else { @port + 1 }
+fn History.draw_call(edit self) -> Call {
+  if @rng.chance(0.5) { :own_repair } else { :peer_repair }
 }

@@ -10,6 +10,9 @@ pub data Load {
   max_batch: Int = 256,  // the most rows to write at once
 }
 
+// The `rows` of such loads are 95% of what earlier builds held.
+pub const usual = Load { value_size: 4_000, rows: 20_850, max_batch: 16 }
+
 // Each batch has about a megabyte at most, so that it isn't what makes the memory short.
 pub fn Load.batch_size(self) -> Int { min(@max_batch, 1_048_576 / (@key_size + @value_size)) }
 

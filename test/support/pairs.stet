@@ -1,4 +1,5 @@
 // The replica that a script is about, and its peer. Each is the other's only one.
+import ./loads { Load }
 import ./replicas { Replica }
 
 pub unique type Pair { pub replica: Replica, pub peer: Replica }
@@ -9,6 +10,14 @@ pub const either_side: List<Call> = [:own_repair, :peer_repair]
 
 pub fn Pair.new(memory: Setting?, peer_memory: Setting? = "4G") -> Pair {
   Pair { replica: replicas.start(memory), peer: replicas.start_peer(peer_memory) }
+}
+
+// The replica is full. Its peer has the same rows, and newer versions of the first 2,000.
+pub fn full_and_stale(load: Load) -> Pair {
+  pair = Pair(load.memory)
+  pair.peer.write(load.fill(pair.replica), i => load.line(i))
+  pair.peer.write(2_000, i => load.line(i, 2, "n"))
+  pair
 }
 
 // Returns the first line of the reply.

@@ -37,6 +37,22 @@ pub fn Replica.restart(edit self) {
   @process = @setup.launch()
 }
 
+// The same, but it loses its data.
+pub fn Replica.restart_empty(edit self) {
+  @process = none
+  remove_folder(@setup.number)
+  @process = @setup.launch()
+}
+
+// It's lent more memory to write these rows, so it may begin fuller than writes could make it.
+pub fn start_overfull<E>(memory: Setting, write_rows: fn(Replica) fails E) -> Replica {
+  var replica = start("256M")
+  write_rows(replica)
+  replica.setup.memory = memory
+  replica.restart()
+  replica
+}
+
 fn port_of(number: Int) -> net.Port {
   first = settings.port("PORT") else panic("PORT isn't set")
   net.Port(Int(first) + number)
