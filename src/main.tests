@@ -18,6 +18,14 @@ test "a write is kept only if it's newer" {
   })
 }
 
+test "a line may end in CR and LF, a version have leading zeros, and a range be in capitals" {
+  with_server(() => {
+    expect send("a", "PUT pear 007 green\r") == "OK 1"
+    expect send("a", "GET pear\r") == "OK 1\nPUT pear 7 green"
+    for range in ["97CF*", "97cf*"] { expect send("a", "SUM {range}") == "OK 1:24961ae574305e20" }
+  })
+}
+
 test "a malformed line closes the connection, and the lines after it aren't run" {
   with_server(() => {
     line = each("HELLO", "", "GET", "PUT k x v", "PUT k 1 {"v".repeat(70_000)}")

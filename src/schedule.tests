@@ -27,6 +27,19 @@ test "the first round starts as soon as the replica listens, and STATUS covers i
   })
 }
 
+test "a scheduled round gives the table's name, and only repairs with a peer that shares it" {
+  (flags, found, standing) = each(
+    ("--table orders", "OK 1 / PUT plum 1 ripe", "last=ok age="),
+    ("--table users", "OK 0", "last=wrong_table age=never"),
+    ("", "OK 0", "last=wrong_table age=never"),
+  )
+  with_replicas([fruit_on(:b, flags), bare(:a, "{only_b} --table orders --every 1")], () => {
+    wait(3s)
+    expect ask("a", "GET plum") == found
+    expect ask("a", "STATUS").starts_with("OK 1 / B {standing}")
+  })
+}
+
 test "without --every, nothing runs unasked" {
   with_replicas([bare(:a, only_b)], () => {
     wait(50s)

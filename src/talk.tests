@@ -1,6 +1,7 @@
 // Repair sessions, in which the test plays the calling peer.
 import tasks
-import server/scenarios { close, wait, write_bytes }
+import server/scenarios { close, set_disk_fault, wait, write_bytes }
+import ./fruit { pear_sum }
 import ./samples { parts_of, range, state_of }
 import ./scenes { begin_empty, empty_sum, open_sessions, send, with_server }
 
@@ -75,6 +76,32 @@ test "a record from outside the swapped ranges is malformed" {
     _ = send("peer", "{begin_empty}\nSPLIT * {parts_of([], "*")}")
     expect send("peer", "SWAP 1 c*\nPUT b 1 y") == "ERR malformed"
     expect send("reader", "GET b") == "OK 0"
+  })
+}
+
+test "a refused swap's records are still checked, and none is saved" {
+  with_server(() => {
+    is_in_session = each(false, true)
+    if is_in_session { expect send("peer", begin_empty) == empty_sum }
+
+    refusal: Text = if is_in_session { "ERR not_open" } else { "ERR no_session" }
+    expect send("peer", "SWAP 1 0*\nPUT plum 1 ripe") == refusal
+    reply = write_bytes("peer", "SWAP 1 0*\nPUT pear 1 green\n", 1s)
+    expect reply.bytes() == "ERR malformed\n" and reply.is_closed()
+    expect send("reader", "SUM *") == empty_sum
+  })
+}
+
+test "a server whose disk is full answers a swap, and fails at the END" {
+  with_server(() => {
+    expect send("writer", "PUT pear 1 green") == "OK 1"
+    set_disk_fault(:full)
+
+    expect send("peer", "BEGIN 1:b71b0372f85569e4") == pear_sum
+    expect send("peer", "SWAP 1 *\nPUT plum 1 ripe") == "OK 1\nPUT pear 1 green"
+    reply = write_bytes("peer", "END\n", 10s)
+    expect reply.bytes() == "ERR not_saved\n" and reply.is_closed()
+    expect send("reader", "GET plum") == "OK 0"
   })
 }
 

@@ -16,6 +16,8 @@ table Capacity | memory: Setting | connections: Int | calls: Int {
 
 fn main() {
   check_seven_syncs()
+  check_clients_that_hang_up()
+  check_own_peer_without_room()
 
   var rng = random.new(1)
   for size in Capacity.all {
@@ -50,6 +52,42 @@ fn check_seven_syncs() {
   }
 
   client.check("SYNC", "OK 1\n{peer_name} OK corrected=0 peer_corrected=0")
+}
+
+// 128 MB has room for two calls. Each still runs, and keeps its place until it ends.
+fn check_clients_that_hang_up() {
+  pair = Pair("128M")
+  pair.replica.write(1, _ => "PUT pear 1 green")
+  pair.peer.freeze()
+
+  var hanging_up = List.filled_by(2, _ => start_sync(pair.replica))
+  _ = tasks.sleep(200ms)
+  hanging_up.clear()
+  _ = tasks.sleep(1s)
+
+  var client = pair.replica.connect()
+  client.check("SYNC", "ERR busy")
+
+  pair.peer.thaw()
+  _ = tasks.sleep(2s)
+  var reader = pair.peer.connect()
+  reader.check("GET pear", "OK 1\nPUT pear 1 green")
+  client.check("SYNC", "OK 1\n{pair.peer.address()} OK corrected=0 peer_corrected=0")
+}
+
+// 64 MB has room for one connection, so it can't take its own call and find out that it's its own.
+fn check_own_peer_without_room() {
+  replica = Setup { peers: [0], memory: "64M" }.start()
+  var client = replica.connect()
+  client.check("PUT pear 1 green", "OK 1")
+
+  var second = replica.connect(timeout: 20s)
+  second.expect_lines("ERR busy")
+  second.expect_closed()
+
+  client.check("REPAIR", "ERR peer_failed")
+  client.check("SYNC", "INCOMPLETE 1\n{replica.address()} ERR peer_failed")
+  client.check("GET pear", "OK 1\nPUT pear 1 green")
 }
 
 // Whatever the calls are, the first half wait, and each other connection is refused one and served.

@@ -46,6 +46,15 @@ pub fn Client.expect_lines(edit self, expected: Str) {
   }
 }
 
+pub fn Client.expect_closed(edit self) {
+  _ = @read_line() catch reason {
+    if reason is :closed { return }
+    fail reason
+  }
+
+  panic("the connection is still open")
+}
+
 pub fn Client.check(edit self, request: Str, expected: Str) {
   @send(request)
   @expect_lines(expected)

@@ -1,6 +1,6 @@
 // The replica that a script is about, and its peer. Each is the other's only one.
 import ./loads { Load }
-import ./replicas { Replica }
+import ./replicas { Replica, Setup }
 
 pub unique type Pair { pub replica: Replica, pub peer: Replica }
 
@@ -13,8 +13,9 @@ pub fn Pair.new(memory: Setting?, peer_memory: Setting? = "4G") -> Pair {
 }
 
 // The replica is full. Its peer has the same rows, and newer versions of the first 2,000.
-pub fn full_and_stale(load: Load) -> Pair {
-  pair = Pair(load.memory)
+pub fn full_and_stale(load: Load, keeps_log: Bool = false) -> Pair {
+  replica = Setup { memory: load.memory, keeps_log }.start()
+  pair = Pair { replica, peer: replicas.start_peer() }
   pair.peer.write(load.fill(pair.replica), i => load.line(i))
   pair.peer.write(2_000, i => load.line(i, 2, "n"))
   pair

@@ -11,6 +11,7 @@ pub data Setup {
   peers: List<Int> = [1],
   memory: Setting? = none,     // its limit, as STET_MEMORY takes it
   has_schedule: Bool = false,  // Its rounds are a second apart.
+  keeps_log: Bool = false,     // Its log goes to a file, and not to the script's.
 }
 
 // When it's dropped, it has to stop cleanly, and its data is removed.
@@ -73,7 +74,8 @@ fn Setup.launch(self) -> Process {
     settings.push(exec.EnvVar { name: "STET_MEMORY", value: limit })
   }
 
-  options = exec.Start { output: :pipe, error: :inherit, settings }
+  error: exec.Stdio = if @keeps_log { :file("log-{@number}", :truncate) } else { :inherit }
+  options = exec.Start { output: :pipe, error, settings }
   :started(child) =
     exec.start(exec.any_program(program, flags), options) else panic("the replica didn't start")
   if Exec.stream(child, :output)?.next() is none { panic("the replica didn't start") }
@@ -89,6 +91,9 @@ fn stop(id: exec.ChildId) {
 fn remove_folder(number: Int) {
   io.remove_tree("data-{number}") catch _ { panic("a replica's data couldn't be removed") }
 }
+
+// Returns what this run has logged, if its setup keeps that.
+pub fn Replica.log(self) -> Text { io.read_text("log-{@setup.number}") }
 
 // It still takes connections, and answers none until it's thawed.
 pub fn Replica.freeze(self) {
