@@ -11,7 +11,7 @@ import server/listener
 import server/saved_state
 import ./holds { Holds, Ledger }
 import ./identity { Identity, ThisReplica }
-import ./peers { Peer }
+import ./peers { Peer, ReplicaSet }
 import ./protocol { TableName }
 import ./rewrites { Backlog, Rewrites }
 import ./rounds { RoundTurn }
@@ -35,10 +35,13 @@ Options is cli.Cli {
 fn main() {
   system.private_file_modes()  // so that this machine's other users can't read what it saves
   options = cli.read<Options>("replica")
-  listed = parse_peers(options.peer)
-  table_name = options.table_name.map(word => parse_table_name(word.text()))
+  set = ReplicaSet {
+    peers: parse_peers(options.peer),
+    table_name: options.table_name.map(word => parse_table_name(word.text())),
+  }
+
   pause = options.pause.map(word => parse_pause(word.text()))
-  if pause is not none and listed.is_empty() {
+  if pause is not none and set.peers.is_empty() {
     fail cli.invalid("replica", "--every needs a --peer")
   }
 
@@ -52,7 +55,7 @@ fn main() {
         RoundTurn = semaphore.Semaphore(1) {
       if is_first_load and rewrites.close_if_overfull() { continue }
 
-      database.upkeep().run(() => listen(options.listen, listed, table_name, pause))
+      database.upkeep().run(() => listen(options.listen, set, pause))
       return
     }
   }
@@ -63,18 +66,18 @@ fn parse_peers(given: [cli.Setting]) -> List<Peer> {
     fail cli.invalid("replica", "--peer may be given up to 8 times")
   }
 
-  var listed = List<Peer>()
+  var parsed = List<Peer>()
   for word in given {
     address = settings.parse_peer(word.setting())
       else fail cli.invalid("replica", "--peer has to be HOST:PORT, with both parts")
-    if listed.any(peer => peer.name == word.text()) {
+    if parsed.any(peer => peer.name == word.text()) {
       fail cli.invalid("replica", "the same --peer is given twice")
     }
 
-    listed.push(Peer { name: word.text(), address })
+    parsed.push(Peer { name: word.text(), address })
   }
 
-  listed
+  parsed
 }
 
 fn parse_table_name(word: Str) -> TableName {
@@ -87,17 +90,17 @@ fn parse_pause(word: Str) -> Duration {
     else fail cli.invalid("replica", "--every takes a whole number of seconds, from 1 to 86400")
 }
 
-fn listen(address: net.Address, listed: [Peer], table_name: TableName?, pause: Duration?) {
+fn listen(address: net.Address, set: ReplicaSet, pause: Duration?) {
   has_listened = listener.serve(
     address.host,
     address.port,
     talk.options,
     port => Console.line("listening on {address.line_with_port(port)}"),
-    connection => talk.handle_connection(edit connection, listed, table_name),
+    connection => talk.handle_connection(edit connection, set),
     talk.send_goodbye,
     background: () => {
       _ = tasks.all(rewrites.run, () => {
-        if pause is some(time) { schedule.run(time, listed, table_name) }
+        if pause is some(time) { schedule.run(time, set) }
       })
     },
   )

@@ -122,8 +122,8 @@ fn converse(
   claim Session.hold_back never called
 
   // It only lists records that the session has just handed over.
-  claim before protocol.send_swap(_, named, _, listed) {
-    last Session.hand_over(_, chosen) returned outgoing and chosen == named and outgoing == listed
+  claim before protocol.send_swap(_, named, _, places) {
+    last Session.hand_over(_, chosen) returned outgoing and chosen == named and outgoing == places
   }
 
   // It counts what it was given to save, and only reports if all of that was saved.
@@ -371,9 +371,9 @@ fn swap_records(
     }
   }
 
-  claim before protocol.send_swap(_, named, source, listed) {
+  claim before protocol.send_swap(_, named, source, places) {
     if source.has_records_in_place() {
-      every place in listed {
+      every place in places {
         source.row_at(place) is some(record) and any range in named { range.has(record.position) }
       }
     }

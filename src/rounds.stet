@@ -4,7 +4,7 @@ import semaphore
 import tasks
 import server/listener
 import ./calls
-import ./peers { Peer }
+import ./peers { Peer, ReplicaSet }
 import ./protocol { TableName }
 import ./ranges
 import ./records { Record }
@@ -24,27 +24,27 @@ pub type Outcome = repaired(corrected: i128, peer_corrected: i128) | failed(Fail
 pub data FirstCall { table_before: Summary, outcome: Outcome }
 
 // Waits for any round that's running, and then runs one. Returns an outcome for each peer.
-pub fn run(listed: [Peer], table_name: TableName?) -> List<Outcome> {
-  semaphore.with_permit(RoundTurn, () => call_all(listed, table_name)) catch tasks.CancelReason(_) {
-    listed.map(peer => give_up(peer, "this replica is stopping"))
+pub fn run(set: ReplicaSet) -> List<Outcome> {
+  semaphore.with_permit(RoundTurn, () => call_all(set)) catch tasks.CancelReason(_) {
+    set.peers.map(peer => give_up(peer, "this replica is stopping"))
   }
 }
 
-fn call_all(listed: [Peer], table_name: TableName?) -> List<Outcome> {
-  claim result.size == listed.size
-  claim listed.size <= try_call.calls.size <= 2 * listed.size
+fn call_all(set: ReplicaSet) -> List<Outcome> {
+  claim result.size == set.peers.size
+  claim set.peers.size <= try_call.calls.size <= 2 * set.peers.size
 
   var first_calls = List<FirstCall>()
-  for peer in listed {
+  for peer in set.peers {
     table_before = table_summary()
-    first_calls.push(FirstCall { table_before, outcome: try_call(peer, table_name) })
+    first_calls.push(FirstCall { table_before, outcome: try_call(peer, set.table_name) })
   }
 
   gathered = table_summary()
   var outcomes = first_calls.map(first => first.outcome)
-  for i, peer in listed {
+  for i, peer in set.peers {
     if needs_second_call(first_calls, i, gathered) {
-      outcomes[i] = combined(outcomes[i], try_call(peer, table_name))
+      outcomes[i] = combined(outcomes[i], try_call(peer, set.table_name))
     }
   }
 
@@ -104,9 +104,9 @@ fn is_complete(outcomes: [Outcome]) -> Bool {
     and outcomes.all(outcome => outcome is :repaired(_, _) | :failed(:own_peer))
 }
 
-pub fn reply(listed: [Peer], outcomes: [Outcome]) -> Text {
-  var text = "{if is_complete(outcomes) { "OK" } else { "INCOMPLETE" }} {listed.size}"
-  for i, peer in listed {
+pub fn reply(set: ReplicaSet, outcomes: [Outcome]) -> Text {
+  var text = "{if is_complete(outcomes) { "OK" } else { "INCOMPLETE" }} {set.peers.size}"
+  for i, peer in set.peers {
     text.add(match outcomes[i] {
       :repaired(ours, theirs) => "\n{peer.name} OK corrected={ours} peer_corrected={theirs}"
       :failed(kind) => "\n{peer.name} ERR {kind.name}"

@@ -1,7 +1,6 @@
 // Runs rounds unasked, for --every.
 import tasks
-import ./peers { Peer }
-import ./protocol { TableName }
+import ./peers { ReplicaSet }
 import ./rounds
 
 const max_pause_seconds = 86_400
@@ -12,10 +11,10 @@ pub fn parse_pause(word: Str) -> Duration? {
 }
 
 // Runs a round at once, and another `pause` after each has ended, until it's canceled.
-pub fn run(pause: Duration, listed: [Peer], table_name: TableName?) {
+pub fn run(pause: Duration, set: ReplicaSet) {
   loop {
     // Outside of any request, running out of memory would otherwise end the process.
-    tasks.isolated(() => { _ = rounds.run(listed, table_name) }) catch stop {
+    tasks.isolated(() => { _ = rounds.run(set) }) catch stop {
       Log.line("a scheduled round was stopped: {stop}")
     }
 

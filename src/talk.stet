@@ -8,8 +8,8 @@ import ./calls
 import ./corrections { Corrections, Unsaved }
 import ./holds { HoldId }
 import ./identity { ThisReplica }
-import ./peers { Peer }
-import ./protocol { RecordCount, Request, TableName }
+import ./peers { ReplicaSet }
+import ./protocol { RecordCount, Request }
 import ./ranges { Range }
 import ./records { Record }
 import ./repair
@@ -29,8 +29,8 @@ pub const options: listener.Options = listener.Options {
   shutdown_timeout: 4s,
 }
 
-pub fn handle_connection(edit connection: Connection, listed: [Peer], table_name: TableName?) {
-  serve_requests(edit connection, listed, table_name) catch e {
+pub fn handle_connection(edit connection: Connection, set: ReplicaSet) {
+  serve_requests(edit connection, set) catch e {
     match e {
       listener.EndReason(reason) => fail reason
 
@@ -53,14 +53,14 @@ pub fn handle_connection(edit connection: Connection, listed: [Peer], table_name
   }
 }
 
-fn serve_requests(edit connection: Connection, listed: [Peer], table_name: TableName?) {
+fn serve_requests(edit connection: Connection, set: ReplicaSet) {
   // A session begins with the summary that the peer sent, and only if it named this very table.
   claim before serve_session(_, compared) {
-    last next_request returned request and request == :begin(compared, table_name)
+    last next_request returned request and request == :begin(compared, set.table_name)
   }
 
   // A repair gives this table's name to the peer.
-  claim before protocol.send_begin(_, _, named) { named == table_name }
+  claim before protocol.send_begin(_, _, named) { named == set.table_name }
 
   loop {
     reply = match next_request(edit connection) {
@@ -68,7 +68,7 @@ fn serve_requests(edit connection: Connection, listed: [Peer], table_name: Table
       :get(key) => look_up(key)
       :write(batch) => "OK {write(batch)}"
       :sum(range) => "OK {database.state().summary(range).text()}"
-      :begin(theirs, named) if named == table_name => {
+      :begin(theirs, named) if named == set.table_name => {
         ThisReplica.count_begin()
         session_limit.try_run(hold => serve_session(edit connection, theirs, hold)) else "ERR busy"
       }
@@ -82,14 +82,14 @@ fn serve_requests(edit connection: Connection, listed: [Peer], table_name: Table
       }
       :repair(name, wanted) => {
         connection.flush()  // Earlier replies shouldn't wait for the whole repair.
-        call_peer(listed, name, wanted, table_name)
+        call_peer(set, name, wanted)
       }
-      :sync if listed.is_empty() => "ERR no_peer"
+      :sync if set.peers.is_empty() => "ERR no_peer"
       :sync => {
         connection.flush()
-        within_call_limit(() => rounds.reply(listed, rounds.run(listed, table_name)))
+        within_call_limit(() => rounds.reply(set, rounds.run(set)))
       }
-      :status => status_text(listed)
+      :status => status_text(set)
     }
 
     connection.send("{reply}\n")
@@ -130,9 +130,9 @@ fn write(batch: [Record]) -> Size {
   state.save(batch)
 }
 
-fn call_peer(listed: [Peer], name: Text?, wanted: Range, table_name: TableName?) -> Text {
-  peer = peers.choose(listed, name) catch unchosen { return "ERR {unchosen.name}" }
-  within_call_limit(() => "OK {calls.call(peer, wanted, table_name).text}") catch kind {
+fn call_peer(set: ReplicaSet, name: Text?, wanted: Range) -> Text {
+  peer = set.choose(name) catch unchosen { return "ERR {unchosen.name}" }
+  within_call_limit(() => "OK {calls.call(peer, wanted, set.table_name).text}") catch kind {
     if kind is :not_saved | :unsure { fail kind }  // These close the connection, as after a write.
     "ERR {kind.name}"
   }
@@ -145,9 +145,9 @@ fn within_call_limit<E>(reply: fn() -> Text fails E) -> Text fails E {
   slots.try_run(slots.Limit { name: "calls", max_per_key: half }, "", reply) else "ERR busy"
 }
 
-fn status_text(listed: [Peer]) -> Text {
-  var text = "OK {listed.size}"
-  for peer in listed {
+fn status_text(set: ReplicaSet) -> Text {
+  var text = "OK {set.peers.size}"
+  for peer in set.peers {
     text.add("\n{peer.name} {Status.standing(peer.name).text(now: Clock.monotonic())}")
   }
 
@@ -184,8 +184,8 @@ fn serve_session(edit connection: Connection, theirs: Summary, hold: HoldId) -> 
   }
 
   // It only lists records that the session has just handed over.
-  claim before protocol.send_listing(_, _, listed) {
-    last Session.hand_over returned offer and every place in listed { offer.has(place) }
+  claim before protocol.send_listing(_, _, places) {
+    last Session.hand_over returned offer and every place in places { offer.has(place) }
   }
 
   // It counts what it was given to save, and only reports if all of that was saved.
@@ -233,8 +233,8 @@ fn swap_records(
   claim before protocol.send_listing(_, source, _) { identical(source, (old session).view) }
 
   // It only leaves out records that the peer has shown it has, or has newer.
-  claim before protocol.send_listing(_, source, listed) {
-    last Session.hand_over returned offer and is_left_of(offer, source, listed)
+  claim before protocol.send_listing(_, source, places) {
+    last Session.hand_over returned offer and is_left_of(offer, source, places)
   }
 
   offer = session.hand_over(chosen) catch refusal {
@@ -256,10 +256,10 @@ fn swap_records(
   protocol.send_listing(edit connection, session.view, outgoing)
 }
 
-spec fn is_left_of(offer: [Place], view: State, listed: [Place]) -> Bool {
+spec fn is_left_of(offer: [Place], view: State, places: [Place]) -> Bool {
   if view.has_records_in_place() {
     every place in offer {
-      listed.has(place) or any protocol.read_piece(_, _, _, _) returned piece {
+      places.has(place) or any protocol.read_piece(_, _, _, _) returned piece {
         sessions.is_known_at(view, place, piece)
       }
     }
