@@ -3,7 +3,7 @@ import ./peers { Peer }
 import ./protocol { TableName }
 import ./ranges { Range }
 import ./repair { Failure, Finished }
-import ./room
+import ./memory/room
 import ./session_limit
 import ./status { Status }
 

@@ -2,10 +2,10 @@
 // still has to hand over its own records, so a failure is kept until the session's end, in place of
 // its report.
 import error
-import ./gaps { large_record_size }
-import ./holds { HoldId }
+import ./memory/figures { large_record_size }
+import ./memory/holds { HoldId }
 import ./records { Record }
-import ./room
+import ./memory/room
 import ./state
 
 pub type Corrections {

@@ -1,9 +1,9 @@
 // Reads and words the requests and replies. README.md describes the protocol.
 import server/listener { Connection }
-import ./holds { HoldId }
+import ./memory/holds { HoldId }
 import ./ranges { Range }
 import ./records { Record, RecordKey }
-import ./room
+import ./memory/room
 import ./state { Place, State }
 import ./summaries { PartSummaries, Summary }
 

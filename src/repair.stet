@@ -5,7 +5,7 @@ import server/listener { Connection }
 import server/saved_state
 import ./corrections { Corrections, Unsaved }
 import ./differences { Difference }
-import ./holds { HoldId }
+import ./memory/holds { HoldId }
 import ./identity { ThisReplica }
 import ./protocol { TableName }
 import ./ranges { Range }

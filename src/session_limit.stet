@@ -2,8 +2,8 @@
 // and give way to clients, whichever side called.
 import tasks
 import server/slots
-import ./holds { HoldId }
-import ./room { GaveWay }
+import ./memory/holds { HoldId }
+import ./memory/room { GaveWay }
 import ./state
 
 const session_slots = slots.Limit { name: "sessions", max_per_key: 8 }

@@ -303,8 +303,7 @@ pub fn Session.count_received(edit self, received: Size, corrected: Size) {
   @report.corrected += corrected
 }
 
-// About how many bytes the open ranges take.
-pub fn Session.open_bytes(self) -> Int { 64 * @open.size }
+pub fn Session.open_count(self) -> Int { @open.size }
 
 // Whether this side has records in a range that's still open, which the other side may lack.
 pub fn Session.has_unresolved_records(self) -> Bool {

@@ -3,11 +3,12 @@ import error
 import server/rules
 import server/saved_state
 import server/store
-import ./holds { Holds }
+import ./memory/figures { row_overhead }
+import ./memory/gauge
+import ./memory/holds { Holds }
 import ./ranges { Position, Range }
 import ./records { Record }
-import ./rewrites { Rewrites }
-import ./room
+import ./memory/rewrites { Rewrites }
 import ./summaries { Summary }
 
 part proofs/merges, proofs/state
@@ -15,9 +16,6 @@ part proofs/merges, proofs/state
 // Summaries are saved down to this depth, which has 65,536 ranges. A deeper range has few enough
 // records to add up when it's asked for. Data that's already saved has no deeper summaries.
 const saved_depth = 4
-
-// About what a row takes, apart from its key and value.
-const row_overhead = 64
 
 // The position comes first, so that a range's records are next to each other.
 pub type Place = (Position, Text)
@@ -318,7 +316,7 @@ pub fn row_count() -> Int { database.state().records.size() }
 
 // A full table takes no new key, but like the store, it lets a value grow by a few bytes.
 pub fn has_room_for(batch: [Record]) -> Bool {
-  room.table_room(row_count()) > 0 or growth_from(batch) <= row_overhead
+  gauge.table_room(row_count()) > 0 or growth_from(batch) <= row_overhead
 }
 
 // Merges the records in one change. Returns how many were kept, once they're on disk.
@@ -334,7 +332,7 @@ pub fn save(batch: [Record]) -> Size {
   growth = if Holds.did_any_begin_full() { growth_from(batch) } else { 0 }
 
   // Past 76% of the memory, the store would refuse even the odd byte that a new checksum may add.
-  is_exempt = room.is_reserve_in_use() and growth_from(batch) <= 0
+  is_exempt = gauge.is_reserve_in_use() and growth_from(batch) <= 0
   kept = database.change(rules.no_caller(), (state, tx) => {
     if is_exempt { tx.allow_when_full() }
     state.merge_all(batch)

@@ -6,14 +6,15 @@ import server/saved_state
 import server/slots
 import ./calls
 import ./corrections { Corrections, Unsaved }
-import ./holds { HoldId }
+import ./memory/figures { max_retries }
+import ./memory/holds { HoldId }
 import ./identity { ThisReplica }
 import ./peers { ReplicaSet }
 import ./protocol { RecordCount, Request }
 import ./ranges { Range }
 import ./records { Record }
 import ./repair
-import ./room
+import ./memory/room
 import ./rounds
 import ./session_limit
 import ./sessions { Session }
@@ -119,7 +120,7 @@ fn write(batch: [Record]) -> Size {
     room.clear(growth: 0)
   }
 
-  for _ in 0..room.max_retries {
+  for _ in 0..max_retries {
     return state.save(batch) catch failure {
       may_retry = failure.cause is :no_memory and failure.had_no_effect()
       if may_retry and room.make_after_refusal(state.growth_from(batch)) { continue }
@@ -201,7 +202,7 @@ fn serve_session(edit connection: Connection, theirs: Summary, hold: HoldId) -> 
 
   var session = Session(view, theirs), saver = Corrections(hold)
   loop {
-    room.note_buffer(hold, session.open_bytes())
+    room.note_open_ranges(hold, session.open_count())
     match next_request(edit connection) {
       :step(:split(range, parts)) => connection.send("{split(edit session, range, parts)}\n")
       :step(:swap(chosen, count)) =>

@@ -7,12 +7,10 @@
 import runtime
 import serving
 import tasks
-import ./records { Record }
-import ./room
-import ./state { database }
-
-// After a rewrite, the store doesn't begin another until its log has grown by more than this.
-const quiet_bytes = 56 << 20
+import ./figures { copies_in_a_rewrite, logged_overhead, quiet_bytes, rewrite_divisor }
+import ./gauge
+import ../records { Record }
+import ../state { database }
 
 pub shared port Rewrites = Backlog { note_change, largest_with, ask, is_asked, note_rewrite }
 
@@ -39,8 +37,8 @@ pub fn Backlog.note_rewrite(edit self) { self = Backlog { quiet_bytes_left: quie
 
 const backlog_changed = tasks.Notify.new()
 
-// About how many bytes the batch takes in the log, along with the summaries that it changes.
-pub fn logged_size(batch: [Record]) -> Int { records.size_of(batch) + 256 * batch.size }
+// About how many bytes the batch takes in the log.
+pub fn logged_size(batch: [Record]) -> Int { records.size_of(batch) + logged_overhead * batch.size }
 
 // Call this before each change.
 pub fn make_way_for(bytes: Int) {
@@ -52,18 +50,18 @@ pub fn make_way_for(bytes: Int) {
 }
 
 // Whether the last step might not fit once this change is saved, and another like it has arrived.
-// Even a full replica has room for it if no change was over a 64th of the memory.
 fn is_last_chance(bytes: Int) -> Bool {
   limit = runtime.read(:memory_limit) else return false
   in_use = runtime.read(:memory_long_lived) else return false
-  (largest, margin) = (Rewrites.largest_with(bytes), limit / 64)
-  largest > margin and in_use + 2 * bytes + 2 * largest + margin > serving.Split.shut.of(limit)
+  (largest, margin) = (Rewrites.largest_with(bytes), limit / rewrite_divisor)
+  needed = 2 * bytes + copies_in_a_rewrite * largest + margin
+  largest > margin and in_use + needed > serving.Split.shut.of(limit)
 }
 
 // Loading a log can take more memory than the table had, unless the log has just been rewritten.
 // Call this after loading. If it returns true, the store has to be opened again.
 pub fn close_if_overfull() -> Bool {
-  if not room.is_overfull() { return false }
+  if not gauge.is_overfull() { return false }
 
   database.erase_removed_data() catch e {
     Log.line("can't rewrite the log: {e}")

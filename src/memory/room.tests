@@ -3,7 +3,7 @@
 import runtime
 import tasks
 import server/scenarios { checkpoint, listen_at, write_bytes }
-import ./scenes { bare, begin_empty, heard, only_b, send, with_replicas }
+import ../scenes { bare, begin_empty, heard, only_b, send, with_replicas }
 
 with scenarios
 

@@ -3,14 +3,9 @@
 // A view keeps the rows and pages that the table replaces, which lie among those that are still in
 // use. Once they're freed, the runtime reuses them for others of their size, but still counts them
 // as in use. So a measurement can't tell gaps from data, nor see a view that grows into old gaps.
-import ./ranges
-import ./records { Record }
-
-// A change copies up to this much of the table around each record.
-pub const page_size = 8_192
-
-// The memory of a record this large all comes back.
-pub const large_record_size = 16_000
+import ./figures { large_record_size, page_size }
+import ../ranges
+import ../records { Record }
 
 // The table is taken to be spread evenly over its positions, in stretches of a page each. `bytes`
 // errs on the high side. `large_bytes` is what the view keeps in large rows, which leave no gaps.

@@ -1,6 +1,6 @@
 // Which running sessions hold memory that a client could use. Nothing here waits or measures.
 import ./gaps { Gaps }
-import ./records { Record }
+import ../records { Record }
 
 pub shared port Holds = Ledger {
   add,
