@@ -2,7 +2,6 @@
 // still has to hand over its own records, so a failure is kept until the session's end, in place of
 // its report.
 import error
-import ./memory/figures { large_record_size }
 import ./memory/holds { HoldId }
 import ./records { Record }
 import ./memory/room
@@ -41,16 +40,16 @@ pub fn Corrections.save(edit self, incoming: [Record]) -> Size {
   // While nothing is unsaved, each batch was saved, or had nothing newer than what's on disk.
   claim if @unsaved is none {
     (old @unsaved) is none
-      and (state.save(incoming) returned _ or last state.has_saved(incoming) returned true)
+      and (room.save(incoming) returned _ or last state.has_saved(incoming) returned true)
   }
 
   // It saves no other records. Unless a save fails, it counts just what was kept.
-  claim before state.save(batch) {
+  claim before state.save(batch, _) {
     every record in batch { incoming.has(record) }
   }
 
-  claim if state.save never failed {
-    (last state.save returned kept and result == kept) or (state.save never called and result == 0)
+  claim if room.save never failed {
+    (last room.save returned kept and result == kept) or (room.save never called and result == 0)
   }
 
   if @has_stopped or state.has_saved(incoming) { return 0 }
@@ -71,19 +70,17 @@ pub fn Corrections.save(edit self, incoming: [Record]) -> Size {
   }
 }
 
-// Each repair has to get somewhere, even if the last one's view still counts as in use.
 fn Corrections.save_whole(edit self, incoming: [Record]) -> Size {
   proved require records.have_right_hashes(incoming)
 
   @save_together(incoming) catch failure {
-    may_retry = failure.cause is :no_memory and not @has_corrected and room.wait_for_recount()
+    may_retry = failure.cause is :no_memory and room.allows_second_try(@has_corrected)
     if not may_retry { fail failure }
     @save_together(incoming)
   }
 }
 
-// A full replica refuses new keys, but takes most records that replace others. After one of those
-// is refused, it only goes on with large ones, which leave no gaps.
+// A full replica refuses new keys, but takes most records that replace others.
 fn Corrections.save_replacements(edit self, incoming: [Record]) -> Size {
   proved require records.have_right_hashes(incoming)
 
@@ -92,8 +89,7 @@ fn Corrections.save_replacements(edit self, incoming: [Record]) -> Size {
     if not state.would_replace(record) { continue }
 
     kept += @save_together([record]) catch failure {
-      is_worth_going_on = not @has_corrected or record.size() >= large_record_size
-      if failure.cause is :no_memory and is_worth_going_on { continue }
+      if failure.cause is :no_memory and room.allows_going_past(record, @has_corrected) { continue }
 
       @stop(:failed(failure))
       break
@@ -106,7 +102,7 @@ fn Corrections.save_replacements(edit self, incoming: [Record]) -> Size {
 fn Corrections.save_together(edit self, batch: [Record]) -> Size {
   proved require records.have_right_hashes(batch)
 
-  kept = state.save(batch)
+  kept = room.save(batch)
   if kept > 0 { @has_corrected = true }
   kept
 }

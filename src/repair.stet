@@ -87,7 +87,7 @@ fn converse(
     every range in named { range.is_inside(wanted) }
   }
 
-  claim before state.save(batch) {
+  claim before state.save(batch, _) {
     every record in batch { wanted.has(record.position) }
   }
 
@@ -110,7 +110,7 @@ fn converse(
     last protocol.read_split_reply returned sent and compared == sent
   }
 
-  claim before state.save(batch) {
+  claim before state.save(batch, _) {
     last protocol.read_piece returned sent and every record in batch { sent.has(record) }
   }
 
@@ -254,13 +254,13 @@ fn descend(
     every range in named { differences.surround(found, range) }
   }
 
-  claim before state.save(batch) {
+  claim before state.save(batch, _) {
     every record in batch {
       any difference in found { difference.range.has(record.position) }
     }
   }
 
-  claim before state.save(batch) {
+  claim before state.save(batch, _) {
     last protocol.read_piece returned sent and every record in batch { sent.has(record) }
   }
 
@@ -365,7 +365,7 @@ fn swap_records(
   claim before protocol.send_swap(_, _, source, _) { identical(source, (old session).view) }
 
   // Each record that it saves or sends is from the ranges that it names.
-  claim before state.save(batch) {
+  claim before state.save(batch, _) {
     every record in batch {
       any range in chosen { range.has(record.position) }
     }

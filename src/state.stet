@@ -1,14 +1,9 @@
 // The saved table with its tree of checksums, and the rules that every change to it has to follow.
-import error
 import server/rules
 import server/saved_state
 import server/store
-import ./memory/figures { row_overhead }
-import ./memory/gauge
-import ./memory/holds { Holds }
 import ./ranges { Position, Range }
 import ./records { Record }
-import ./memory/rewrites { Rewrites }
 import ./summaries { Summary }
 
 part proofs/merges, proofs/state
@@ -105,6 +100,8 @@ spec fn written(row: Record?) -> (Text, records.Version, records.Content)? {
 pub fn State.new() -> State { State {} }
 
 pub fn State.get(self, key: Str) -> Record? { @records.get((ranges.position_of(key), key)) }
+
+pub fn State.row_count(self) -> Int { @records.size() }
 
 fn State.walk(self, range: Range) -> store.Iter<Place, Record> {
   claim not result.has_started and result.plan.is_exact and not result.plan.is_limited
@@ -295,7 +292,9 @@ pub fn would_replace(record: Record) -> Bool {
   database.state().held_for(record) is some(held) and record.is_newer_than(held)
 }
 
-fn State.held_for(self, record: Record) -> Record? { @records.get((record.position, record.key)) }
+pub fn State.held_for(self, record: Record) -> Record? {
+  @records.get((record.position, record.key))
+}
 
 fn State.is_up_to_date_with(self, record: Record) -> Bool {
   claim result == @covers(record)
@@ -303,45 +302,13 @@ fn State.is_up_to_date_with(self, record: Record) -> Bool {
   @held_for(record) is some(held) and not record.is_newer_than(held)
 }
 
-// About how many bytes the table would gain by these records, or lose.
-pub fn growth_from(batch: [Record]) -> Int {
-  saved = database.state()
-  batch.sum(record => match saved.held_for(record) {
-    some(held) => if record.is_newer_than(held) { record.size() - held.size() } else { 0 }
-    none => record.size() + row_overhead
-  })
-}
-
-pub fn row_count() -> Int { database.state().records.size() }
-
-// A full table takes no new key, but like the store, it lets a value grow by a few bytes.
-pub fn has_room_for(batch: [Record]) -> Bool {
-  gauge.table_room(row_count()) > 0 or growth_from(batch) <= row_overhead
-}
-
-// Merges the records in one change. Returns how many were kept, once they're on disk.
-pub fn save(batch: [Record]) -> Size {
+// Merges the records in one change. Returns how many were kept, once they're on disk. Go through
+// `room.save`, which keeps to the rules on memory.
+pub fn save(batch: [Record], even_if_full: Bool) -> Size {
   proved require records.have_right_hashes(batch)
 
-  bytes = rewrites.logged_size(batch)
-  rewrites.make_way_for(bytes)
-  if not has_room_for(batch) {
-    fail error.new_with_cause(507, "memory is full, so nothing was saved", :no_memory)
-  }
-
-  growth = if Holds.did_any_begin_full() { growth_from(batch) } else { 0 }
-
-  // Past 76% of the memory, the store would refuse even the odd byte that a new checksum may add.
-  is_exempt = gauge.is_reserve_in_use() and growth_from(batch) <= 0
-  kept = database.change(rules.no_caller(), (state, tx) => {
-    if is_exempt { tx.allow_when_full() }
+  database.change(rules.no_caller(), (state, tx) => {
+    if even_if_full { tx.allow_when_full() }
     state.merge_all(batch)
   })
-
-  if kept > 0 {
-    Rewrites.note_change(bytes)
-    Holds.note_change(batch, growth)
-  }
-
-  kept
 }

@@ -6,7 +6,6 @@ import server/saved_state
 import server/slots
 import ./calls
 import ./corrections { Corrections, Unsaved }
-import ./memory/figures { max_retries }
 import ./memory/holds { HoldId }
 import ./identity { ThisReplica }
 import ./peers { ReplicaSet }
@@ -67,7 +66,7 @@ fn serve_requests(edit connection: Connection, set: ReplicaSet) {
     reply = match next_request(edit connection) {
       :get(key) if ThisReplica.is_own_key(key) => "ERR own_peer"
       :get(key) => look_up(key)
-      :write(batch) => "OK {write(batch)}"
+      :write(batch) => "OK {room.save_for_client(batch)}"
       :sum(range) => "OK {database.state().summary(range).text()}"
       :begin(theirs, named) if named == set.table_name => {
         ThisReplica.count_begin()
@@ -107,30 +106,6 @@ fn look_up(key: Str) -> Text {
   "OK 1\n{record.line()}"
 }
 
-// Saves a client's batch, for which sessions have to make room. Returns how many records were kept.
-fn write(batch: [Record]) -> Size {
-  proved require records.have_right_hashes(batch)
-  claim if succeeds { last state.save(batch) returned kept and result == kept }
-
-  bytes = records.size_of(batch)
-  room.make_for_write(bytes)
-
-  // The gaps that a view leaves would outlast it, so it can't wait until a write is refused.
-  if not room.do_views_allow(batch.size, bytes) and state.has_room_for(batch) {
-    room.clear(growth: 0)
-  }
-
-  for _ in 0..max_retries {
-    return state.save(batch) catch failure {
-      may_retry = failure.cause is :no_memory and failure.had_no_effect()
-      if may_retry and room.make_after_refusal(state.growth_from(batch)) { continue }
-      fail failure
-    }
-  }
-
-  state.save(batch)
-}
-
 fn call_peer(set: ReplicaSet, name: Text?, wanted: Range) -> Text {
   peer = set.choose(name) catch unchosen { return "ERR {unchosen.name}" }
   within_call_limit(() => "OK {calls.call(peer, wanted, set.table_name).text}") catch kind {
@@ -167,7 +142,7 @@ fn serve_session(edit connection: Connection, theirs: Summary, hold: HoldId) -> 
     last next_request returned request and request == :step(:split(named, compared))
   }
 
-  claim before state.save(batch) {
+  claim before state.save(batch, _) {
     last protocol.read_piece returned sent and every record in batch { sent.has(record) }
   }
 

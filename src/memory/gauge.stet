@@ -1,8 +1,12 @@
 // Measures how much room there is, for the table, for views and for a request. It changes nothing.
 import runtime
 import serving
-import ./figures { ceiling_percent, gaps_per_mille, large_record_size, page_size, Level }
+import ./figures {
+  ceiling_percent, gaps_per_mille, large_record_size, page_size, row_overhead, Level,
+}
 import ./holds { Holds }
+import ../records { Record }
+import ../state { database }
 
 // What outlasts a request: the table, the views, and the gaps that they've left.
 pub fn lasting_memory() -> Int { runtime.read(:memory_long_lived) else 0 }
@@ -14,9 +18,10 @@ fn room_below(level: Level) -> Int {
 
 // ## The table
 
-// How many more bytes a table of that many rows may take. The gaps that views have left count as in
-// use, though new rows can fill them, so the limit rises by that much, as far as the store allows.
-pub fn table_room(rows: Int) -> Int {
+// How many more bytes the table may take. The gaps that views have left count as in use, though new
+// rows can fill them, so the limit rises by that much, as far as the store allows.
+pub fn table_room() -> Int {
+  rows = database.state().row_count()
   level: Level = if lasting_memory() < rows * large_record_size { :full_table } else { :full_large }
   min(room_below(level).saturating_add(Holds.left_gaps()), room_below(:full_store))
 }
@@ -25,6 +30,15 @@ pub fn table_room(rows: Int) -> Int {
 pub fn is_reserve_in_use() -> Bool { room_below(:full_table) <= 0 }
 
 pub fn is_overfull() -> Bool { room_below(:overfull) <= 0 }
+
+// About how many bytes the table would gain by these records, or lose.
+pub fn growth_from(batch: [Record]) -> Int {
+  saved = database.state()
+  batch.sum(record => match saved.held_for(record) {
+    some(held) => if record.is_newer_than(held) { record.size() - held.size() } else { 0 }
+    none => record.size() + row_overhead
+  })
+}
 
 // ## Views
 

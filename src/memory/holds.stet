@@ -20,6 +20,11 @@ pub shared port Holds = Ledger {
 
 pub type HoldId = Int
 
+// How a client's write is short of memory.
+pub type Shortage =
+  | foreseen              // It would have too little to run in, or take views past their share.
+  | refused(growth: Int)  // It was refused, and would make the table grow by that many bytes.
+
 // What's known of one session.
 data Hold {
   gaps: Gaps,              // What its view will leave behind.
@@ -67,15 +72,14 @@ pub fn Ledger.note_bulk(edit self, id: HoldId) {
   if edit @holds.get(id) is some(hold) { hold.is_bulky = true }
 }
 
-// A request is short of memory, and would make the table grow by `growth` bytes.
-pub fn Ledger.ask_to_give_way(edit self, growth: Int) {
+pub fn Ledger.ask_to_give_way(edit self, shortage: Shortage) {
   // Only a replica that was full without it lets a session keep memory, and only from a write that
   // adds data. One that holds none is never ended.
   claim every id: HoldId {
     if (old @holds).get(id) is some(was) {
       @holds.get(id) is some(hold)
         and if was.is_stale or was.is_bulky {
-          hold.is_asked or (was.began_full and growth > 0)
+          hold.is_asked or (was.began_full and shortage is :refused(growth) and growth > 0)
         } else {
           hold.is_asked == was.is_asked
         }
@@ -83,13 +87,14 @@ pub fn Ledger.ask_to_give_way(edit self, growth: Int) {
   }
 
   for _, edit hold in @holds {
-    if hold.is_in_the_way(growth) { hold.is_asked = true }
+    if hold.is_in_the_way(shortage) { hold.is_asked = true }
   }
 }
 
 // A full replica has to be able to hand over its records while clients go on trying to add more.
-fn Hold.is_in_the_way(self, growth: Int) -> Bool {
-  is_refused_anyway = @began_full and growth > 0 and @growth + growth > 0
+fn Hold.is_in_the_way(self, shortage: Shortage) -> Bool {
+  is_refused_anyway =
+    @began_full and shortage is :refused(growth) and growth > 0 and @growth + growth > 0
   (@is_stale or @is_bulky) and not is_refused_anyway
 }
 
