@@ -16,7 +16,7 @@ import ./protocol { TableName }
 import ./memory/rewrites { Backlog, Rewrites }
 import ./rounds { RoundTurn }
 import ./schedule
-import ./state { database }
+import ./state { database, State }
 import ./status { CallHistory, Status }
 import ./talk
 
@@ -45,20 +45,29 @@ fn main() {
     fail cli.invalid("replica", "--every needs a --peer")
   }
 
-  data: Path = options.data?.path() else "data"
-  for is_first_load in [true, false] {
-    with saved_state.Store = database.open_in(data),
-        ThisReplica = Identity(),
-        Status = CallHistory(),
-        Holds = Ledger(),
-        Rewrites = Backlog(),
-        RoundTurn = semaphore.Semaphore(1) {
-      if is_first_load and rewrites.close_if_overfull() { continue }
-
-      database.upkeep().run(() => listen(options.listen, set, pause))
-      return
-    }
+  with saved_state.Store = load_table(options.data?.path() else "data"),
+      ThisReplica = Identity(),
+      Status = CallHistory(),
+      Holds = Ledger(),
+      Rewrites = Backlog(),
+      RoundTurn = semaphore.Semaphore(1) {
+    database.upkeep().run(() => listen(options.listen, set, pause))
   }
+}
+
+// Loading a log can take more memory than the table had, unless the log has just been rewritten.
+fn load_table(folder: Path) -> saved_state.OpenStore<State> {
+  load_unless_overfull(folder) else database.open_in(folder)
+}
+
+// If the table overfills the memory, this rewrites its log, and frees it to be loaded again.
+fn load_unless_overfull(folder: Path) -> saved_state.OpenStore<State>? {
+  var loaded = database.open_in(folder)
+  with saved_state.Store = edit loaded {
+    if rewrites.close_if_overfull() { return none }
+  }
+
+  loaded
 }
 
 fn parse_peers(given: [cli.Setting]) -> List<Peer> {

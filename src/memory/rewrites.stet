@@ -58,7 +58,6 @@ fn is_last_chance(bytes: Int) -> Bool {
   largest > margin and in_use + needed > serving.Split.shut.of(limit)
 }
 
-// Loading a log can take more memory than the table had, unless the log has just been rewritten.
 // Call this after loading. If it returns true, the store has to be opened again.
 pub fn close_if_overfull() -> Bool {
   if not gauge.is_overfull() { return false }

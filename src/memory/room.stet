@@ -5,7 +5,7 @@
 // freed, some of that memory stays counted as in use, as *gaps*.
 //
 // 1. The table stops growing before the store would stop it, which leaves a *reserve* for views. A
-//    change that adds no data is always let through (`save`).
+//    full table still takes a change that adds no data (`save`).
 // 2. Clients come first. If a write would be short of memory, or is refused, the sessions that hold
 //    any *give way*: their waits are canceled, so they fail, and their views are freed. The write
 //    is then tried again (`save_for_client`).
