@@ -1,7 +1,7 @@
 // Saves the records that a session receives, as far as there's room. A replica that can't save
 // still has to hand over its own records, so a failure is kept until the session's end, in place of
 // its report.
-import error
+import ./failures { Unsaved }
 import ./memory/holds { HoldId }
 import ./records { Record }
 import ./memory/room
@@ -14,22 +14,6 @@ pub type Corrections {
   has_stopped: Bool = false,
 }
   claim if @has_stopped { @unsaved is not none }
-
-pub type Unsaved =
-  | failed(error.Error)
-  | crowded_out  // Views keep so much of what was replaced that clients need the rest.
-
-pub Unsaved is Shown {
-  fn text(self) -> LogLine {
-    match self {
-      :failed(failure) => "can't save a change: {failure}"
-      :crowded_out =>
-        "this replica is short of memory, so the session gave way and left records unsaved"
-    }
-  }
-}
-
-pub fn Unsaved.is_unsure(self) -> Bool { self is :failed(failure) and not failure.had_no_effect() }
 
 pub fn Corrections.new(hold: HoldId) -> Corrections { Corrections { hold } }
 

@@ -3,9 +3,10 @@ import net
 import settings
 import server/listener { Connection }
 import server/saved_state
-import ./corrections { Corrections, Unsaved }
+import ./corrections { Corrections }
 import ./differences { Difference }
 import ./memory/holds { HoldId }
+import ./failures { Failure, Unsaved }
 import ./identity { ThisReplica }
 import ./protocol { TableName }
 import ./ranges { Range }
@@ -18,11 +19,6 @@ const reply_timeout = 30s
 // This many splits are sent before any reply is read, to save round trips. They take under 40 KB,
 // so the sockets can hold them, and neither side is stuck writing to the other.
 const splits_per_round = 64
-
-// `kind` is the word that the operator gets, and `why` is for the log.
-pub data Failure { kind: FailureKind = :peer_failed, why: LogLine }
-
-pub type FailureKind = peer_failed | wrong_table | own_peer | busy | not_saved | unsure
 
 pub data Finished {
   text: Text,  // the whole report, as REPAIR gives it
@@ -56,8 +52,7 @@ pub fn run(peer: settings.Peer, wanted: Range, table_name: TableName?, hold: Hol
 }
 
 fn failure_to_save(why: Unsaved) -> Failure {
-  if why is :crowded_out { return Failure { why: "{why}" } }
-  Failure { kind: if why.is_unsure() { :unsure } else { :not_saved }, why: "{why}" }
+  Failure { kind: why.kind(if_crowded_out: :peer_failed), why: "{why}" }
 }
 
 fn converse(

@@ -4,11 +4,11 @@ import semaphore
 import tasks
 import server/listener
 import ./calls
+import ./failures { FailureKind }
 import ./peers { Peer, ReplicaSet }
 import ./protocol { TableName }
 import ./ranges
 import ./records { Record }
-import ./repair { FailureKind }
 import ./state { database, State }
 import ./summaries { Summary }
 

@@ -1,5 +1,5 @@
 // How this run's calls to each peer went, for STATUS. None of it is saved.
-import ./repair { FailureKind }
+import ./failures { FailureKind }
 
 pub shared port Status = CallHistory { note_success, note_partial_success, note_failure, standing }
 

@@ -5,14 +5,14 @@ import server/listener { Connection }
 import server/saved_state
 import server/slots
 import ./calls
-import ./corrections { Corrections, Unsaved }
+import ./corrections { Corrections }
+import ./failures { FailureKind, Unsaved }
 import ./memory/holds { HoldId }
 import ./identity { ThisReplica }
 import ./peers { ReplicaSet }
 import ./protocol { RecordCount, Request }
 import ./ranges { Range }
 import ./records { Record }
-import ./repair
 import ./memory/room
 import ./rounds
 import ./session_limit
@@ -42,12 +42,12 @@ pub fn handle_connection(edit connection: Connection, set: ReplicaSet) {
       }
       Unsaved(why) => {
         Log.line("can't finish a peer's repair: {why}")
-        connection.send(if why.is_unsure() { "ERR unsure\n" } else { "ERR not_saved\n" })
+        connection.send("ERR {why.kind(if_crowded_out: :not_saved).name}\n")
       }
-      repair.FailureKind(kind) => connection.send("ERR {kind.name}\n")
+      FailureKind(kind) => connection.send("ERR {kind.name}\n")
       error.Error(failure) => {
         Log.line("can't save a change: {failure}")
-        connection.send(if failure.had_no_effect() { "ERR not_saved\n" } else { "ERR unsure\n" })
+        connection.send("ERR {failures.kind_of_save(failure).name}\n")
       }
     }
   }
