@@ -20,6 +20,8 @@ import ./state { database, State }
 import ./status { CallHistory, Status }
 import ./talk
 
+part proofs/callers
+
 data Options {
   listen: net.Address,       // where clients and peers connect
   data: cli.File?,           // the folder that holds the table (data by default)

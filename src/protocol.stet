@@ -1,9 +1,7 @@
 // Reads and words the requests and replies. README.md describes the protocol.
 import server/listener { Connection }
-import ./memory/holds { HoldId }
 import ./ranges { Range }
 import ./records { Record, RecordKey }
-import ./memory/room
 import ./state { Place, State }
 import ./summaries { PartSummaries, Summary }
 
@@ -11,7 +9,7 @@ import ./summaries { PartSummaries, Summary }
 pub const max_line_size = records.max_key_size + records.max_value_size + 32
 
 // Short records are sent together until they have this many bytes.
-const piece_size = 65_536
+const chunk_size = 65_536
 
 pub type TableName = Text
   where 1 <= it.size <= 64
@@ -39,7 +37,8 @@ pub type Step = split(Range, PartSummaries) | swap(List<Range>, RecordCount) | e
 
 pub type RecordCount = Int where 0 <= it <= records.max_batch_size
 
-pub fn read_request(edit connection: Connection) -> Request {
+// After each record of a batch, `as_batch_grows` is told how many bytes it has so far.
+pub fn read_request(edit connection: Connection, as_batch_grows: fn(Int)) -> Request {
   claim if succeeds and result is :write(batch) { records.have_right_hashes(batch) }
 
   line = read_line(edit connection)
@@ -48,7 +47,7 @@ pub fn read_request(edit connection: Connection) -> Request {
   words = line.split(' ').list()
   match words {
     ["GET", key] => :get(required(RecordKey.of(key)))
-    ["BATCH", count] => :write(read_batch(edit connection, parse_count(count)))
+    ["BATCH", count] => :write(read_batch(edit connection, parse_count(count), as_batch_grows))
     ["SUM", range] => :sum(required(ranges.parse(range)))
     ["BEGIN", summary] => :begin(required(summaries.parse(summary)), none)
     ["BEGIN", summary, name] =>
@@ -76,13 +75,17 @@ fn parse_count(word: Str) -> RecordCount {
   required(RecordCount.of(required(word.parse_digits(10))))
 }
 
-fn read_record(edit connection: Connection) -> Record {
+pub fn read_record(edit connection: Connection) -> Record {
   claim if succeeds { result.has_right_hashes() }
 
   required(records.parse(read_line(edit connection)))
 }
 
-fn read_batch(edit connection: Connection, count: RecordCount) -> List<Record> {
+fn read_batch(
+  edit connection: Connection,
+  count: RecordCount,
+  as_batch_grows: fn(Int),
+) -> List<Record> {
   claim if succeeds { records.have_right_hashes(result) }
 
   var batch = List<Record>(), bytes = 0
@@ -90,50 +93,10 @@ fn read_batch(edit connection: Connection, count: RecordCount) -> List<Record> {
     record = read_record(edit connection)
     bytes += record.size()
     batch.push(record)
-    room.make_for_write(bytes)
+    as_batch_grows(bytes)
   }
 
   batch
-}
-
-// Reads the next of a swap's records, of which `left` are to come. It reads as many as there's room
-// to save at once, and at least one.
-pub fn read_piece(
-  edit connection: Connection,
-  chosen: [Range],
-  left: Int,
-  hold: HoldId,
-) -> List<Record> {
-  claim if succeeds { records.have_right_hashes(result) }
-  claim if succeeds {
-    every record in result {
-      any range in chosen { range.has(record.position) }
-    }
-  }
-
-  claim if succeeds and left > 0 { 1 <= result.size <= left }
-
-  var piece = List<Record>(), bytes = 0
-  while piece.size < left and (piece.is_empty() or room.allows_longer_piece(piece.size, bytes)) {
-    record = read_record(edit connection)
-    bytes += record.size()
-    piece.push(record)
-    room.note_buffer(hold, bytes)
-  }
-
-  if not piece.all(record => is_in(record, chosen)) { fail Malformed {} }
-  piece
-}
-
-// Reads past the records of a swap that's refused.
-pub fn skip_swap(edit connection: Connection, chosen: [Range], count: RecordCount) {
-  for _ in 0..count {
-    if not is_in(read_record(edit connection), chosen) { fail Malformed {} }
-  }
-}
-
-fn is_in(record: Record, chosen: [Range]) -> Bool {
-  chosen.any(range => range.has(record.position))
 }
 
 fn parse_parts(words: [Str]) -> PartSummaries {
@@ -147,19 +110,19 @@ pub fn send_listing(edit connection: Connection, view: State, places: [Place]) {
 }
 
 // A batch can have 17 MB, and a full replica has about 1 MB to spare. So each record is read from
-// the view only as it's sent, and the text goes in pieces.
+// the view only as it's sent, and the text goes in chunks.
 fn send_with_records(edit connection: Connection, first_line: Str, view: State, places: [Place]) {
-  var piece = "{first_line}\n"
+  var chunk = "{first_line}\n"
   for place in places {
-    if piece.size >= piece_size {
-      connection.send(piece)
-      piece.clear()
+    if chunk.size >= chunk_size {
+      connection.send(chunk)
+      chunk.clear()
     }
 
-    piece.add("{view.record_at(place).line()}\n")
+    chunk.add("{view.record_at(place).line()}\n")
   }
 
-  connection.send(piece)
+  connection.send(chunk)
 }
 
 pub fn parts_text(parts: PartSummaries) -> Text { parts.map(part => part.text()).join(" ") }

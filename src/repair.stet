@@ -8,6 +8,7 @@ import ./differences { Difference }
 import ./memory/holds { HoldId }
 import ./failures { Failure, Unsaved }
 import ./identity { ThisReplica }
+import ./pieces
 import ./protocol { TableName }
 import ./ranges { Range }
 import ./sessions { Session }
@@ -105,30 +106,18 @@ fn converse(
     last protocol.read_split_reply returned sent and compared == sent
   }
 
-  claim before state.save(batch, _) {
-    last protocol.read_piece returned sent and every record in batch { sent.has(record) }
-  }
-
-  claim before Corrections.save(_, batch) {
-    last protocol.read_piece returned sent and batch == sent
-  }
+  claim never uses state.save except [pieces.receive]
 
   // It goes first in a swap, so it can't know of any record that the peer has no use for.
-  claim Session.hold_back never called
+  claim before Session.hold_back(_, offer, _) { offer.is_empty() }
 
   // It only lists records that the session has just handed over.
   claim before protocol.send_swap(_, named, _, places) {
     last Session.hand_over(_, chosen) returned outgoing and chosen == named and outgoing == places
   }
 
-  // It counts what it was given to save, and only reports if all of that was saved.
+  // It only reports if it saved all of its swaps.
   claim if succeeds { saver.unsaved is none }
-  claim before Session.count_received(_, received, corrected) {
-    (last protocol.read_piece returned incoming and received == incoming.size)
-      and (last Corrections.save(_, batch) returned kept
-        and corrected == kept
-        and received == batch.size)
-  }
 
   view = state.take_view()
   ours = view.summary(ranges.root)
@@ -255,14 +244,6 @@ fn descend(
     }
   }
 
-  claim before state.save(batch, _) {
-    last protocol.read_piece returned sent and every record in batch { sent.has(record) }
-  }
-
-  claim before Corrections.save(_, batch) {
-    last protocol.read_piece returned sent and batch == sent
-  }
-
   groups = differences.batches(found.filter(it => it.is_ready_to_swap()))
   for done, chosen in groups {
     invariant every range: Range {
@@ -377,10 +358,6 @@ fn swap_records(
   outgoing = session.hand_over(chosen)
   protocol.send_swap(edit connection, chosen, session.view, outgoing)
 
-  var left: Int = protocol.read_swap_reply(edit connection)
-  while left > 0 {
-    incoming = protocol.read_piece(edit connection, chosen, left, saver.hold)
-    left -= incoming.size
-    session.count_received(incoming.size, corrected: saver.save(incoming))
-  }
+  count = protocol.read_swap_reply(edit connection)
+  _ = pieces.receive(edit connection, edit session, edit saver, chosen, count, offer: [])
 }

@@ -10,14 +10,16 @@ import ./failures { FailureKind, Unsaved }
 import ./memory/holds { HoldId }
 import ./identity { ThisReplica }
 import ./peers { ReplicaSet }
-import ./protocol { RecordCount, Request }
+import ./pieces
+import ./protocol { RecordCount }
 import ./ranges { Range }
 import ./records { Record }
 import ./memory/room
+import ./requests
 import ./rounds
 import ./session_limit
 import ./sessions { Session }
-import ./state { database, Place, State }
+import ./state { database }
 import ./status { Status }
 import ./summaries { PartSummaries, Summary }
 
@@ -56,14 +58,14 @@ pub fn handle_connection(edit connection: Connection, set: ReplicaSet) {
 fn serve_requests(edit connection: Connection, set: ReplicaSet) {
   // A session begins with the summary that the peer sent, and only if it named this very table.
   claim before serve_session(_, compared) {
-    last next_request returned request and request == :begin(compared, set.table_name)
+    last requests.next returned request and request == :begin(compared, set.table_name)
   }
 
   // A repair gives this table's name to the peer.
   claim before protocol.send_begin(_, _, named) { named == set.table_name }
 
   loop {
-    reply = match next_request(edit connection) {
+    reply = match requests.next(edit connection) {
       :get(key) if ThisReplica.is_own_key(key) => "ERR own_peer"
       :get(key) => look_up(key)
       :write(batch) => "OK {room.save_for_client(batch)}"
@@ -77,7 +79,7 @@ fn serve_requests(edit connection: Connection, set: ReplicaSet) {
         "ERR wrong_table"
       }
       :step(step) => {
-        if step is :swap(chosen, count) { protocol.skip_swap(edit connection, chosen, count) }
+        if step is :swap(chosen, count) { pieces.skip(edit connection, chosen, count) }
         "ERR no_session"
       }
       :repair(name, wanted) => {
@@ -94,11 +96,6 @@ fn serve_requests(edit connection: Connection, set: ReplicaSet) {
 
     connection.send("{reply}\n")
   }
-}
-
-fn next_request(edit connection: Connection) -> Request {
-  connection.mark_idle()  // A shutdown doesn't wait for a connection that is between requests.
-  protocol.read_request(edit connection)
 }
 
 fn look_up(key: Str) -> Text {
@@ -139,24 +136,14 @@ fn serve_session(edit connection: Connection, theirs: Summary, hold: HoldId) -> 
   // It compares with the summaries that the peer sent, and saves the records that the peer sent.
   claim before Session.new(_, compared) { compared == theirs }
   claim before Session.split(_, named, compared) {
-    last next_request returned request and request == :step(:split(named, compared))
+    last requests.next returned request and request == :step(:split(named, compared))
   }
 
-  claim before state.save(batch, _) {
-    last protocol.read_piece returned sent and every record in batch { sent.has(record) }
-  }
-
-  claim before Corrections.save(_, batch) {
-    last protocol.read_piece returned sent and batch == sent
-  }
+  claim never uses state.save except [pieces.receive]
 
   // It hands over the ranges that the peer named, and goes by what the peer sent from them.
   claim before Session.hand_over(_, named) {
-    last next_request returned request and request is :step(:swap(sent, _)) and named == sent
-  }
-
-  claim before Session.hold_back(_, _, known) {
-    last protocol.read_piece returned sent and known == sent
+    last requests.next returned request and request is :step(:swap(sent, _)) and named == sent
   }
 
   // It only lists records that the session has just handed over.
@@ -164,11 +151,7 @@ fn serve_session(edit connection: Connection, theirs: Summary, hold: HoldId) -> 
     last Session.hand_over returned offer and every place in places { offer.has(place) }
   }
 
-  // It counts what it was given to save, and only reports if all of that was saved.
-  claim before Session.count_received(_, received, corrected) {
-    last Corrections.save(_, batch) returned kept and corrected == kept and received == batch.size
-  }
-
+  // It only reports if it saved all of its swaps.
   claim Corrections.new.calls.size <= 1
   claim before Session.report_text(_) { Corrections.confirm returned _ }
 
@@ -178,7 +161,7 @@ fn serve_session(edit connection: Connection, theirs: Summary, hold: HoldId) -> 
   var session = Session(view, theirs), saver = Corrections(hold)
   loop {
     room.note_open_ranges(hold, session.open_count())
-    match next_request(edit connection) {
+    match requests.next(edit connection) {
       :step(:split(range, parts)) => connection.send("{split(edit session, range, parts)}\n")
       :step(:swap(chosen, count)) =>
         swap_records(edit connection, edit session, edit saver, chosen, count)
@@ -210,36 +193,17 @@ fn swap_records(
 
   // It only leaves out records that the peer has shown it has, or has newer.
   claim before protocol.send_listing(_, source, places) {
-    last Session.hand_over returned offer and is_left_of(offer, source, places)
+    last Session.hand_over returned offer and pieces.is_left_of(offer, source, places)
   }
 
   offer = session.hand_over(chosen) catch refusal {
-    protocol.skip_swap(edit connection, chosen, count)
+    pieces.skip(edit connection, chosen, count)
     connection.send("ERR {refusal.name}\n")
     return
   }
 
-  var outgoing = copy offer, left: Int = count
-  while left > 0 {
-    invariant is_left_of(offer, session.view, outgoing)
-
-    incoming = protocol.read_piece(edit connection, chosen, left, saver.hold)
-    left -= incoming.size
-    outgoing = session.hold_back(outgoing, incoming)
-    session.count_received(incoming.size, corrected: saver.save(incoming))
-  }
-
-  protocol.send_listing(edit connection, session.view, outgoing)
-}
-
-spec fn is_left_of(offer: [Place], view: State, places: [Place]) -> Bool {
-  if view.has_records_in_place() {
-    every place in offer {
-      places.has(place) or any protocol.read_piece(_, _, _, _) returned piece {
-        sessions.is_known_at(view, place, piece)
-      }
-    }
-  }
+  needed = pieces.receive(edit connection, edit session, edit saver, chosen, count, offer)
+  protocol.send_listing(edit connection, session.view, needed)
 }
 
 pub fn send_goodbye(socket: net.Conn, reason: listener.EndReason) {

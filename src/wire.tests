@@ -89,7 +89,7 @@ test "a repair that needs several batches and rounds leaves nothing out" {
   expect referee.caller.corrected + referee.server.corrected == 700
 }
 
-test "a swap that's sent in several pieces has each of its records once" {
+test "a swap that's sent in several chunks has each of its records once" {
   value = "v".repeat(each(20_000, 65_536))
   rows = List.filled_by(9, i => "PUT k{i} 1 {value}")
   referee = if each(true, false) { watch_repair(rows, []) } else { watch_repair([], rows) }

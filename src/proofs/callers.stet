@@ -1,0 +1,11 @@
+// Who may take each step of a session. The claims about a step are on the function that's listed
+// here, so these make them true of the whole program.
+part of main
+
+import ../corrections
+import ../pieces
+import ../sessions
+
+claim never uses corrections.Corrections.save except [pieces.receive]
+claim never uses sessions.Session.count_received except [pieces.receive]
+claim never uses sessions.Session.hold_back except [pieces.receive]
