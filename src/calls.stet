@@ -1,10 +1,10 @@
 // One call to a peer. It counts as a session, and however it ends, STATUS hears of it.
 import ./failures { Failure }
+import ./memory/room
 import ./peers { Peer }
 import ./protocol { TableName }
 import ./ranges { Range }
 import ./repair { Finished }
-import ./memory/room
 import ./session_limit
 import ./status { Status }
 

@@ -3,8 +3,8 @@
 // its report.
 import ./failures { Unsaved }
 import ./memory/holds { HoldId }
-import ./records { Record }
 import ./memory/room
+import ./records { Record }
 import ./state
 
 pub type Corrections {

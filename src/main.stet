@@ -9,11 +9,11 @@ import system
 import tasks
 import server/listener
 import server/saved_state
-import ./memory/holds { Holds, Ledger }
 import ./identity { Identity, ThisReplica }
+import ./memory/holds { Holds, Ledger }
+import ./memory/rewrites { Backlog, Rewrites }
 import ./peers { Peer, ReplicaSet }
 import ./protocol { TableName }
-import ./memory/rewrites { Backlog, Rewrites }
 import ./rounds { RoundTurn }
 import ./schedule
 import ./state { database, State }

@@ -5,9 +5,9 @@ import server/listener { Connection }
 import server/saved_state
 import ./corrections { Corrections }
 import ./differences { Difference }
-import ./memory/holds { HoldId }
 import ./failures { Failure, Unsaved }
 import ./identity { ThisReplica }
+import ./memory/holds { HoldId }
 import ./pieces
 import ./protocol { TableName }
 import ./ranges { Range }

@@ -1,27 +1,24 @@
-// Handles one connection. A write gets its reply only once it's on disk.
+// Handles one connection, and sends each request to the module that answers it. A write gets its
+// reply only once it's on disk.
 import error
 import net
 import server/listener { Connection }
-import server/saved_state
 import server/slots
 import ./calls
-import ./corrections { Corrections }
 import ./failures { FailureKind, Unsaved }
-import ./memory/holds { HoldId }
 import ./identity { ThisReplica }
+import ./memory/room
 import ./peers { ReplicaSet }
 import ./pieces
-import ./protocol { RecordCount }
+import ./protocol
 import ./ranges { Range }
-import ./records { Record }
-import ./memory/room
+import ./records
 import ./requests
+import ./responder { serve_session }
 import ./rounds
 import ./session_limit
-import ./sessions { Session }
 import ./state { database }
 import ./status { Status }
-import ./summaries { PartSummaries, Summary }
 
 const max_batch_bytes = records.max_batch_size * protocol.max_line_size
 
@@ -125,85 +122,6 @@ fn status_text(set: ReplicaSet) -> Text {
   }
 
   text
-}
-
-// Replies to BEGIN and to the steps after it, and returns the reply to END.
-fn serve_session(edit connection: Connection, theirs: Summary, hold: HoldId) -> Text {
-  // It never takes a second view of the table, and only reads the live one to save to it.
-  claim state.take_view.calls.size <= 1
-  claim never uses saved_state.Database.state except [state.take_view, Corrections.save]
-
-  // It compares with the summaries that the peer sent, and saves the records that the peer sent.
-  claim before Session.new(_, compared) { compared == theirs }
-  claim before Session.split(_, named, compared) {
-    last requests.next returned request and request == :step(:split(named, compared))
-  }
-
-  claim never uses state.save except [pieces.receive]
-
-  // It hands over the ranges that the peer named, and goes by what the peer sent from them.
-  claim before Session.hand_over(_, named) {
-    last requests.next returned request and request is :step(:swap(sent, _)) and named == sent
-  }
-
-  // It only lists records that the session has just handed over.
-  claim before protocol.send_listing(_, _, places) {
-    last Session.hand_over returned offer and every place in places { offer.has(place) }
-  }
-
-  // It only reports if it saved all of its swaps.
-  claim Corrections.new.calls.size <= 1
-  claim before Session.report_text(_) { Corrections.confirm returned _ }
-
-  view = state.take_view()
-  connection.send("OK {view.summary(ranges.root).text()}\n")
-
-  var session = Session(view, theirs), saver = Corrections(hold)
-  loop {
-    room.note_open_ranges(hold, session.open_count())
-    match requests.next(edit connection) {
-      :step(:split(range, parts)) => connection.send("{split(edit session, range, parts)}\n")
-      :step(:swap(chosen, count)) =>
-        swap_records(edit connection, edit session, edit saver, chosen, count)
-      :step(:end) => {
-        saver.confirm()
-        return "OK {session.report_text()}"
-      }
-      :get(key) if ThisReplica.is_own_key(key) => connection.send("ERR own_peer\n")
-      else => connection.send("ERR in_session\n")
-    }
-  }
-}
-
-fn split(edit session: Session, range: Range, theirs: PartSummaries) -> Text {
-  session.split(range, theirs) catch refusal { return "ERR {refusal.name}" }
-  "OK {protocol.parts_text(session.part_summaries(range))}"
-}
-
-// Outgoing records come from the session's view. Incoming ones are merged into the live table,
-// which may have newer records by now.
-fn swap_records(
-  edit connection: Connection,
-  edit session: Session,
-  edit saver: Corrections,
-  chosen: [Range],
-  count: RecordCount,
-) {
-  claim before protocol.send_listing(_, source, _) { identical(source, (old session).view) }
-
-  // It only leaves out records that the peer has shown it has, or has newer.
-  claim before protocol.send_listing(_, source, places) {
-    last Session.hand_over returned offer and pieces.is_left_of(offer, source, places)
-  }
-
-  offer = session.hand_over(chosen) catch refusal {
-    pieces.skip(edit connection, chosen, count)
-    connection.send("ERR {refusal.name}\n")
-    return
-  }
-
-  needed = pieces.receive(edit connection, edit session, edit saver, chosen, count, offer)
-  protocol.send_listing(edit connection, session.view, needed)
 }
 
 pub fn send_goodbye(socket: net.Conn, reason: listener.EndReason) {
