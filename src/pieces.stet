@@ -52,6 +52,7 @@ pub fn receive(
 
   var needed = copy offer, left: Int = count
   while left > 0 {
+    // A piece only takes away the places that it shows aren't needed.
     invariant is_left_of(offer, session.view, needed)
 
     piece = read_piece(edit connection, chosen, left, saver.hold)
