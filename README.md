@@ -1,42 +1,47 @@
 # Replica repair partner
-A TCP server that keeps one copy of a table in memory, and saves it on disk. A peer finds where its own copy differs by comparing a tree of range checksums, and the two swap just those rows and deletion markers. The server can also be the peer that calls.
+This program brings copies of a large table back into step after an outage, when they may differ in only a handful of rows.
 
-## Try it
-Build it with `stet build`. Then, in bash, start two replicas, let them drift apart, and repair them:
+Each copy is a **replica**: a TCP server that keeps the table in memory, and saves it on disk. In a **repair**, one replica calls another, its **peer**. They compare checksums of whole ranges of keys, and go down into smaller ranges wherever those disagree. Then they swap just the rows and deletion markers that differ, and each keeps the newer. Both go on serving reads and writes meanwhile.
 
-    tmp/main --listen 127.0.0.1:7001 --peer 127.0.0.1:7002 --data tmp/left &
-    tmp/main --listen 127.0.0.1:7002 --data tmp/right &
+There's no sign-in or encryption, so listen only on a network that you trust. Before you run it in earnest, read [LIMITS.md](LIMITS.md), which says how much memory a replica needs, and what happens when it runs short.
+
+## Running a repair
+Build the program with `stet build`. Then run this in bash, from the project's top. It starts two replicas, lets them drift apart, and repairs them.
+
+    data=$(mktemp -d)
+    tmp/main --listen 127.0.0.1:7001 --data $data/left --peer 127.0.0.1:7002 & left=$!
+    tmp/main --listen 127.0.0.1:7002 --data $data/right & right=$!
     sleep 1
+
+    # Sends a request to a port, and prints that many lines of the reply.
     ask() { (exec 3<>/dev/tcp/127.0.0.1/$1; echo "$2" >&3; head -n "${3:-1}" <&3); }
 
     ask 7001 'PUT pear 1 green'
     ask 7001 'PUT plum 1 ripe'
     ask 7002 'DEL pear 2'
-    ask 7001 REPAIR       # OK compared=17 matched=14 unresolved=0 sent=2 received=1 corrected=1 peer_corrected=1
-    ask 7001 'GET pear' 2 # OK 1, and then DEL pear 2
-    kill $(jobs -p)
+    ask 7001 REPAIR
+    ask 7001 'GET pear' 2
+    ask 7002 'GET plum' 2
 
-`--peer` may be given up to eight times, and a peer is known by its text, exactly as given. The list may include the replica itself, so every machine can have the same one. `SYNC` then runs a round, which brings them all into step.
+    kill $left $right; wait; rm -r $data
 
-With `--every SECONDS`, from 1 to 86,400, a round starts as soon as the replica listens, and another that long after each such round ends. It needs a peer. A round that fails doesn't stop the schedule, so watch the log, or ask `STATUS` which peer is behind.
+The replicas log that they're listening, with new folders and no backup. Then you get the replies below. The first replica has learned that the pear was deleted, and the second has the plum.
+
+    OK 1
+    OK 1
+    OK 1
+    OK compared=17 matched=14 unresolved=0 sent=2 received=1 corrected=1 peer_corrected=1
+    OK 1
+    DEL pear 2
+    OK 1
+    PUT plum 1 ripe
+
+### With more replicas
+You can give `--peer` up to eight times. A peer is known by its text, exactly as you gave it. The list may include the replica itself, so every machine can have the same one. The request `SYNC` then runs a **round**, which brings them all into step.
+
+To run rounds unasked, add `--every SECONDS`, with a number from 1 to 86,400. It needs a peer. A round starts as soon as the replica listens, and another that long after each such round ends. A round that fails doesn't stop the schedule, so watch the log, or ask `STATUS` which peer is behind.
 
 Give each table a name with `--table NAME`, so that a mistyped `--peer` can't mix two of them. A name has 1 to 64 ASCII letters, digits, `-`, `_` or `.`, and case matters. Two replicas only repair each other if their names are equal, or neither has one. The name isn't saved, so a folder can be opened under any name, or none.
-
-There's no sign-in or encryption, so listen only on a network that you trust.
-
-A replica with 128 MB or more still hands over all that it has confirmed when it's full, and large values take at least half of its memory by then. Below 160 MB, those promises hold only if no batch was over 8 MB. After larger ones it may refuse writes sooner, or stall and reset every request for about a minute. Nothing is lost, and a restart clears the stall. As a small replica fills up with large batches, a write may wait while it rewrites its log, for about a second in 256 MB.
-
-A session keeps its view of the table in memory, which costs more as writes arrive. If there isn't enough for both the session and a client, the session gives way. It keeps its corrections, the call gives `peer_failed`, and the log of the replica that was short says why. The next repair goes on from there.
-
-No session, open or ended, makes a replica refuse an update that's no larger than the record it replaces. For that, a table stops growing at 72.5% of the memory, or 74.5% if its rows are large. A session's memory is freed when it ends, but some can only be reused for rows of the sizes that were replaced. So until a restart, a replica may have less room for large batches, or for rows of another size. It keeps its room for rows like those it has, within a twentieth. In a table of several sizes, that's only sure for the mix of sizes that sessions replaced.
-
-With 128 MB or more, repairs bring in whatever newer records a replica would accept as plain writes. A view also keeps what the repair itself replaces, so a stale replica that's short of memory may need several. With no other traffic, each corrects something until it's done. In 256 MB, 2,600 stale rows of the largest size took six. Twenty are enough to bring a full replica 2,000 same-size updates of up to 12,000 bytes.
-
-A replica has room for one connection for each 34 MB of its memory. A SYNC takes one, and so does each call that it receives, even its own. So if five replicas may run rounds at once, give each 256 MB or more, or some calls may get `peer_failed`.
-
-Clients' SYNCs and REPAIRs, running or waiting, may together take half of those connections, rounded up, which is four in 256 MB. A further one gets `ERR busy` at once, unless it's due another refusal. It calls nobody, leaves STATUS as it was, and keeps its connection open. Scheduled rounds don't count.
-
-With a million short rows over loopback, a repair took 4 ms when five rows differed, 7 s to fill an empty replica, and 37 s when every row differed. In sixteen slices, that last one took about 2 s for each, and the stale replica's peak memory rose by 3 MB instead of 80 MB.
 
 ## The protocol
 Requests and replies are lines of UTF-8, with one space between words.
@@ -47,6 +52,7 @@ Requests and replies are lines of UTF-8, with one space between words.
 - A range's **summary** is `count:checksum`. The checksum has 16 hex digits. It's the sum, modulo 2^64, of the first 8 bytes (big-endian) of the SHA-256 of each record's line, as GET gives it and without its ending.
 - A **listing** is `OK n`, and then n records.
 
+### Requests
 | Request | What it does | Reply |
 |-|-|-|
 | a record | Saves it, if it's newer than the key's present one | `OK 1`, or `OK 0` if it isn't |
@@ -67,6 +73,7 @@ A **round** repairs the whole table with each peer in list order, and then once 
 
 STATUS lists the peers in order, and covers the calls that this replica has made since it started. `last` is `ok` or the error's word, for the call that ended last, or `none`. `age` is the time since the start of the most recently started call that succeeded, rounded up, or `never`. So all that this replica had confirmed that long ago has reached the peer, or something newer has. To keep that true, a range's repair only counts toward `age` if this replica had no record in the ranges that it left unresolved, as when `unresolved=0`. It gives `last=ok` either way.
 
+### Sessions
 In a session, a range that's found to differ is **open** until it's split or swapped. The caller sends its own summaries and records, and gets the server's.
 
 | Request | What it does | Reply |
@@ -77,6 +84,7 @@ In a session, a range that's found to differ is **open** until it's split or swa
 
 A **report** counts the ranges that were `compared`, that `matched` and that are still open (`unresolved`). Then it counts the records that this side `sent`, `received` and `corrected`, meaning saved because they were newer.
 
+### Errors
 | `ERR` | Means |
 |-|-|
 | `not_open`, `too_deep` | The range isn't open, or has no parts |
@@ -92,35 +100,61 @@ A **report** counts the ranges that were `compared`, that `matched` and that are
 
 Each run of a replica makes up a random key, and answers a GET of it with `ERR own_peer`, in a session or not. If a replica is sent a BEGIN while it waits for the reply to its own, it may have called itself, so it sends that GET next. Any other replica just gives its usual reply.
 
-## What's proved
+## What's proved, and what's only tested
 The proofs cover the table, and the steps that a session or a round is made of. They take the store and SHA-256 libraries on trust, and suppose that this program built the table up from empty. Nothing checks the hashes or summaries in a data folder as it's loaded, or that a peer tells the truth.
 
 Two gaps apply to all of the rules below, and are only tested:
 - **The text on the wire.** It's proved that a record's line reads back as that record. It isn't proved that requests, replies, ranges, summaries and table names are written and read correctly, or that the records chosen for a swap are each written once, with nothing else.
-- **Two replicas together.** Each side's steps are proved, but not that they add up to a whole repair over a connection, or that a repair finishes.
+- **Two replicas together.** Each side's steps are proved. It isn't proved that they add up to a whole repair over a connection, or that a repair finishes.
 
-| Rule | Proved | Only tested |
+| Rule | What's proved | What's only tested |
 |-|-|-|
-| The same records give the same checksums | Every range's summary is the count and checksum defined above. So the same writes give the same summaries, in any order and any batches. | |
-| Newer is never replaced by older | No change removes a saved record, or replaces it by one that isn't newer. That's also checked at each write. A version never goes down, and a deleted row only comes back with a higher one. Of any different records for a key, exactly one is the newest. | Which of two values wins a tie. |
-| Nothing is sent from a range that matched | Once a range has matched, a session never chooses a record from it to send. A swap is only given the records that the session chose. | That the server refuses a record from outside the swapped ranges. |
-| A session's view is steady | Each side takes at most one view of the table in a session, and that view never changes. | That it's taken as the session begins, and that the summaries sent are the view's. |
-| Both copies end up with the newest | A range that differs stays open until it's split or swapped, and a REPAIR that reports has left none open in its range. A swap chooses all of its ranges' records, except those that the other side has shown it has, or has newer. If each side saves what the other chose, both have the newest there. Each side compares with the summaries that it was sent, and saves no records but those it was sent. | That all of a swap's records are read and handed on to be saved. |
-| A repair only answers `OK` if both sides saved all | Neither side reports unless each piece of a swap that it tried to save was saved, or had nothing newer than what's on disk. | That a server's failure reaches the caller, and that a side which can't save still hands over its own records. |
-| A range's repair keeps to its range | The caller swaps, sends and saves nothing outside the range. The peer only chooses records from the ranges that a swap names, and only saves those that it was sent. | That the range is the one in the request, and that no range is split unless it's on the way down or inside. |
-| A confirmed write is never lost | Merging a batch into the table leaves each of its records there, or a newer one. | That each write is merged and on disk before it's confirmed, and that writes and corrections survive crashes and power failures. |
-| The report is true | Each step adds the right amounts to `compared`, `matched` and `sent`. What's added to `received` is the size of a piece of a swap, and to `corrected` the count that its save gave, if no save of it failed. Merging a batch counts just the newer records, if no key comes twice. | That every piece is counted once, that a save gives its merge's count, and `unresolved` and `peer_corrected`. |
-| No record moves between tables whose names differ | A replica only serves a session if BEGIN gave its own table's name, or neither side has one. A REPAIR gives this replica's name, and only starts its session once the peer has accepted. | That the name is the one from `--table`, and that records only move in a session. That a scheduled round gives the name too has only been tried by hand. |
-| REPAIR only reports on another replica | It compares nothing until a check has passed: either this replica counted no BEGIN while it waited for the reply to its own, or the peer didn't know this replica's random key. | That each BEGIN is counted and the key is recognized, so that the check catches the replica itself, and no other. |
-| A round brings the replica and its `OK` peers into step | The rule that chooses which peers to call again leaves out none that needs it. That supposes that a call which succeeds gives each side the other's records for good, and that equal summaries mean equal records. A round makes at most twice as many calls as it has peers, and a call only counts as a success if its repair finished. | The rule as a whole, with up to five replicas whose rounds and writes overlap, and with three under faults. That includes that the second calls are made, that a peer is only listed as `OK` if all of its calls succeeded, that none gets a third, that rounds take turns, and a call that runs out of memory or meets a shutdown. |
-| No session's memory costs a client a read or a write | Once a shortage has been seen, each session that's noted as holding memory is asked to give way, unless the replica was noted as full when it began and the write adds data. No other is asked. | The rule as a whole: noting what a session holds, seeing the shortage in time, ending the session and trying the write again. That a full replica goes on taking updates, and that a session leaves a replica its room. |
-| STATUS never flatters | A peer's `age` only moves after a finished repair with that peer, which left none of this replica's records in an unresolved range. A repair of the whole table always counts. The age runs from before the latest such repair began, and is rounded up. | That a finished repair has delivered all that was confirmed in the ranges that it dealt with, that a range's repair moves the age whenever it may, that each failure is noted, and that the times come from the steady clock. |
+| The same records give the same checksums. | Every range's summary is the count and checksum defined above. So the same writes give the same summaries, in any order and any batches. | |
+| Newer is never replaced by older. | No change removes a saved record, or replaces it by one that isn't newer. That's also checked at each write. A version never goes down, and a deleted row only comes back with a higher one. Of any different records for a key, exactly one is the newest. | In a tie between two values, the one that sorts later wins. |
+| Nothing is sent from a range that matched. | Once a range has matched, a session never chooses a record from it to send. A swap is only given the records that the session chose. | The server refuses a record from outside the swapped ranges. |
+| A session's view is steady. | Each side takes at most one view of the table in a session, and that view never changes. | The view is taken as the session begins, and the summaries that are sent are the view's. |
+| Both copies end up with the newest. | A range that differs stays open until it's split or swapped, and a REPAIR that reports has left none open in its range. A swap chooses all of its ranges' records, except those that the other side has shown it has, or has newer. If each side saves what the other chose, both have the newest there. Each side compares with the summaries that it was sent, and saves no records but those it was sent. | All of a swap's records are read, and handed on to be saved. |
+| A repair only answers `OK` if both sides saved all. | Neither side reports unless each piece of a swap that it tried to save was saved, or had nothing newer than what's on disk. | A server's failure reaches the caller. A side that can't save still hands over its own records. |
+| A range's repair keeps to its range. | The caller swaps, sends and saves nothing outside the range. The peer only chooses records from the ranges that a swap names, and only saves those that it was sent. | The range is the one in the request. No range is split unless it's on the way down, or inside. |
+| A confirmed write is never lost. | Merging a batch into the table leaves each of its records there, or a newer one. | Each write is merged and on disk before it's confirmed. Writes and corrections survive crashes and power failures. |
+| The report is true. | Each step adds the right amounts to `compared`, `matched` and `sent`. What's added to `received` is the size of a piece of a swap. What's added to `corrected` is the count that its save gave, if no save of it failed. Merging a batch counts just the newer records, if no key comes twice. | Every piece is counted once, and a save gives its merge's count. `unresolved` and `peer_corrected` are right. |
+| No record moves between tables whose names differ. | A replica only serves a session if BEGIN gave its own table's name, or neither side has one. A REPAIR gives this replica's name, and only starts its session once the peer has accepted. | The name is the one from `--table`, and a scheduled round gives it too. Records only move in a session. |
+| REPAIR only reports on another replica. | It compares nothing until a check has passed: either this replica counted no BEGIN while it waited for the reply to its own, or the peer didn't know this replica's random key. | Each BEGIN is counted and the key is recognized, so the check catches the replica itself, and no other. |
+| A round brings the replica and its `OK` peers into step. | The rule that chooses which peers to call again leaves out none that needs it. That supposes that a call which succeeds gives each side the other's records for good, and that equal summaries mean equal records. A round makes at most twice as many calls as it has peers, and a call only counts as a success if its repair finished. | The whole rule holds with up to five replicas whose rounds and writes overlap, and with three under faults. The second calls are made, and no peer gets a third. A peer is only listed as `OK` if all of its calls succeeded. Rounds take turns, and cope with a call that runs out of memory or meets a shutdown. |
+| No session's memory costs a client a read or a write. | Once a shortage has been seen, each session that's noted as holding memory is asked to give way, unless the replica was noted as full when it began and the write adds data. No other is asked. | What a session holds is noted, the shortage is seen in time, the session ends, and the write is tried again. A full replica goes on taking updates, and a session leaves a replica its room. |
+| STATUS never flatters. | A peer's `age` only moves after a finished repair with that peer, which left none of this replica's records in an unresolved range. A repair of the whole table always counts. The age runs from before the latest such repair began, and is rounded up. | A finished repair has delivered all that was confirmed in the ranges that it dealt with. A range's repair moves the age whenever it may. Each failure is noted, and the times come from the steady clock. |
 
-GET's answer, the schedule, the time that shutdown takes, the limits on sessions, on clients' calls and on silence, the memory that a repair needs, and how much each of several repairs corrects, are only tested. So is the rule that a full replica with 128 MB or more can refill its peer.
+GET's answer, the schedule and the time that shutdown takes are only tested. Apart from which sessions are asked to give way, nothing in LIMITS.md is proved. Tests cover its limits on sessions, on clients' calls and on silence, the memory that a repair needs, how much each of several repairs corrects, and that a full replica can refill its peer.
 
 In src/wire.tests, a referee checks every line of real repairs, and both reports, against plain copies of the tables. Those repairs are of the whole table or of one range, have up to 1,000 keys, go down to the last digit, and have writes arrive on either side at each step.
 
 Two different ranges can have the same checksum by chance, about once in 2^64 comparisons. A hostile writer can arrange that in seconds, and the difference would then be missed.
 
 ## Where things are
-In src/, `records`, `ranges` and `summaries` are the values, and `state` is the saved table, whose log `rewrites` keeps from stalling a full replica. `sessions` has one side of a session, `corrections` saves what it receives, and `differences` chooses where to descend. `protocol` reads and words the lines, `talk` serves a connection, `repair` calls a peer, and `identity` lets it tell if that's itself. `room` has sessions give way to clients, going by the ledger in `holds` and the estimate in `gaps`, and says when the table is full. `peers` is the list, `calls` runs one repair within the `session_limit` and notes it in `status`, `rounds` calls them all, and `schedule` does that unasked. src/proofs/ has what follows from their claims, and its lemmas. Each script in test/ is named for what it checks on the built program. The gate doesn't run those in slow/.
+The modules are in src/. [NOTES.md](NOTES.md) has the rules that they must keep, and [AGENTS.md](AGENTS.md) says where the tests are.
+
+| For | Module | What it has |
+|-|-|-|
+| The table | `records`, `ranges`, `summaries` | The values, and their text |
+| | `state` | The saved table, with its tree of checksums |
+| Serving | `main` | The command line, and starting up |
+| | `talk` | One connection, and who answers each request |
+| | `protocol` | Reading and wording the lines |
+| | `requests` | Waiting for the next request |
+| | `failures` | The word for each way that a save or a call can fail |
+| A session | `sessions` | One side's open ranges, view and report |
+| | `responder` | The side that answers |
+| | `repair` | The side that calls, from BEGIN to END |
+| | `descent`, `differences` | How the caller goes down the tree, and what it splits or swaps |
+| | `pieces`, `corrections` | Reading a swap's records, and saving them |
+| | `session_limit` | How many sessions may run, and for how long |
+| | `identity` | How a replica tells that it has called itself |
+| Peers | `peers` | The peers and the table's name |
+| | `calls`, `status` | One call to a peer, and what STATUS says of it |
+| | `rounds`, `schedule` | Calling all of the peers, when asked or not |
+| Memory | `memory/room` | The whole scheme, and each decision. Start here. |
+| | `memory/figures` | The numbers, and which to check when the toolchain changes |
+| | `memory/gauge` | Measuring how much room there is |
+| | `memory/holds`, `memory/gaps` | What each session holds, and what its view will leave |
+| | `memory/rewrites` | Rewriting the store's log in time |
+| Proofs | `proofs/` | Lemmas, what follows from the modules' claims, and who may take each step of a session |
